@@ -1,0 +1,31 @@
+// The whole telephone system of Tarry & Linger: a script for each place.
+import ./departments/delight
+import ./departments/sales
+import ./places { Place }
+import ./script { Script }
+
+table written_for(place: Place) -> Script {
+  :main         => delight.main_menu
+  :everyday     => delight.everyday
+  :branch       => delight.branch
+  :doreen       => delight.doreen
+  :sales        => sales.lobby
+  :offer        => sales.offer
+  :are_you_sure => sales.are_you_sure
+  :platinum     => sales.platinum
+}
+
+const scripts: List<Script> = Place.all.map(place => written_for(place))
+
+pub fn script_at(place: Place) -> read Script { scripts[Int(place)] }
+
+test "a menu has a way back and uses no button twice, and nowhere else has options" {
+  place = each(Place.all)
+  buttons = script_at(place).options.map(option => option.button)
+  expect if place.kind is :menu { buttons.has(:star) } else { buttons.is_empty() }
+  expect Set.of(buttons).size == buttons.size
+}
+
+test "no two places have the same title" {
+  expect Set.of(Place.all.map(place => "{place.title}")).size == Place.all.size
+}

@@ -1,0 +1,42 @@
+// Sales never forgets anything, however far the caller goes back.
+import ../script { Script, Transfer, aside, back, go, option }
+
+// Every way into the offer goes through here, so that it's always noted.
+pub fn play_offer(remark: Str = "") -> Transfer { go(:offer, remark, learns: [:heard_offer]) }
+
+pub const lobby = Script(
+  "Congratulations! You have been specially selected, by pressing a button.",
+  [
+    option(:one, "for today's offer", play_offer()),
+    option(:two, "for yesterday's offer", go(:sales, "It was much better. You should have rung.")),
+    back(go(:main, "You can leave Sales, but Sales never leaves you.")),
+  ],
+  [aside(:heard_offer, "Welcome back, warm lead.")],
+)
+
+pub const offer = Script(
+  """
+    Imagine a card so heavy that it comes with its own trolley. Imagine no interest, from anyone,
+    ever. Imagine Tarry & Linger Platinum. There: you can never unhear that.
+    """,
+  [
+    option(:one, "to say yes", go(:platinum)),
+    option(:two, "to say no", go(:are_you_sure)),
+    option(:three, "to be pestered later instead", go(:everyday, "It's a date!")),
+    back(go(:sales)),
+  ],
+)
+
+pub const are_you_sure = Script(
+  "It sounded as if you said no. Are you sure that you aren't unsure?",
+  [
+    option(:one, "for yes", play_offer("That's the yes we were looking for!")),
+    option(:two, "for no", play_offer("Then let's go over it again.")),
+    back(go(:sales)),
+  ],
+)
+
+pub const platinum = Script("""
+  Welcome to Platinum! Our Platinum customers never have to wait on the phone. To make sure of
+  that, we are ending this call.
+  """)

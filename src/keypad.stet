@@ -1,0 +1,33 @@
+// The buttons on the caller's telephone.
+
+pub table Button | symbol: Char {
+  one            | '1'
+  two            | '2'
+  three          | '3'
+  four           | '4'
+  five           | '5'
+  six            | '6'
+  seven          | '7'
+  eight          | '8'
+  nine           | '9'
+  zero           | '0'
+  star           | '*'
+}
+
+// Writes buttons as they'd be dialled, such as "13*2".
+pub fn spell(buttons: [Button]) -> Text { buttons.map(button => "{button.symbol}").join("") }
+
+// Undoes `spell`. Returns none if the text has a symbol that isn't on the keypad.
+pub fn parse(text: Str) -> List<Button>? {
+  var buttons = List<Button>()
+  for symbol in text.chars {
+    buttons.push(try Button.all.first_where(button => button.symbol == symbol))
+  }
+
+  buttons
+}
+
+expect spell([:one, :star, :zero]) == "1*0"
+expect parse("1#") is none
+
+test "what's spelled reads back" (buttons: List<Button>) { expect parse(spell(buttons)) == buttons }

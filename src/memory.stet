@@ -1,0 +1,30 @@
+// What the telephone system has quietly noted about the caller, during one call.
+
+pub type Fact =
+  | heard_offer  // The caller has heard about the Platinum card.
+
+// A set of facts. It's a bit for each, since the search for par makes a great many of these.
+pub type Memory { bits: u32 }
+
+fn bit(fact: Fact) -> u32 { u32(1) << Int(fact) }
+
+pub fn Memory.blank() -> Memory { Memory { bits: 0 } }
+
+pub fn Memory.has(self, fact: Fact) -> Bool { (@bits & bit(fact)) != 0 }
+
+pub fn Memory.changed(self, learns: [Fact], forgets: [Fact]) -> Memory {
+  var bits = @bits
+  for fact in forgets { bits &= ~bit(fact) }
+  for fact in learns { bits |= bit(fact) }
+  Memory { bits }
+}
+
+test "a fact is known from when it's learned until it's forgotten" (
+  first: List<Fact>,
+  forgotten: List<Fact>,
+  later: List<Fact>,
+  fact: Fact,
+) {
+  memory = Memory.blank().changed(first, []).changed(later, forgotten)
+  expect memory.has(fact) == (later.has(fact) or (first.has(fact) and not forgotten.has(fact)))
+}

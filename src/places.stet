@@ -1,0 +1,21 @@
+// Everywhere that a call can be. What's said in each place is in its department's file.
+
+// `refusal` is the department's answer to a button that does nothing.
+pub table Department | title: Str         | refusal: Str {
+  delight            | "Customer Delight" | "What a wonderful choice! It isn't one of the options."
+  sales              | "Sales"            | "That option has sold out."
+}
+
+// A call ends when it reaches a clerk or a dead end.
+pub type Kind = menu | clerk | dead_end
+
+pub table Place | department: Department | kind: Kind | title: Str {
+  main          | :delight               | :menu      | "Main menu"
+  everyday      | :delight               | :menu      | "Everyday banking"
+  branch        | :delight               | :menu      | "Your local branch"
+  doreen        | :delight               | :clerk     | "Doreen"
+  sales         | :sales                 | :menu      | "Exciting offers"
+  offer         | :sales                 | :menu      | "The Platinum offer"
+  are_you_sure  | :sales                 | :menu      | "Are you sure?"
+  platinum      | :sales                 | :dead_end  | "Welcome to Platinum"
+}

@@ -1,0 +1,20 @@
+import ./keypad
+
+fn reached(dialled: Str) -> Place { dial(keypad.parse(dialled) else panic("not buttons")).place }
+
+test "a call starts at the main menu" { expect reached("") == :main }
+
+test "a button that isn't an option changes nothing" { expect reached("173") == :branch }
+
+test "the branch answers only someone who has heard the offer" {
+  expect reached("132") == :offer
+  expect reached("132332") == :doreen
+}
+
+test "going back doesn't make Sales forget" { expect reached("21**132") == :doreen }
+
+test "no button does anything once the call is over" {
+  button = each(Button.all)
+  ended = dial([:two, :one, :one])
+  expect ended.is_over() and ended.after(button) == ended
+}
