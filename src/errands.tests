@@ -1,0 +1,17 @@
+import ./keypad
+import ./switchboard { dial }
+
+// Spoilers. These were worked out by hand, so a change that opens a shortcut is noticed.
+table solution(errand: Errand) -> Str { :pen => "21332" }
+
+test "each errand's solution reaches its clerk in par" {
+  errand = each(Errand.all)
+  route = keypad.parse(solution(errand)) else panic("not buttons")
+  expect dial(route).place == errand.clerk and route.size == errand.par()
+}
+
+test "each clerk has one errand, and each errand has a clerk" {
+  place = each(Place.all)
+  expect Errand.all.count(errand => errand.clerk == place)
+    == if place.kind is :clerk { 1 } else { 0 }
+}
