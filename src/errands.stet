@@ -1,17 +1,37 @@
 // The errands, each of which only one clerk can do.
+import ./keypad { Button }
 import ./places { Place }
-import ./routes
+import ./routes { is_reached_in }
+import ./switchboard { destination }
 
 pub table Errand | clerk: Place | title: Str {
   pen            | :doreen      | "Return a pen"
 }
 
-// The build works this out, and fails if an errand has no route.
-const fewest: Map<Place, Size> = routes.fewest_buttons()
-const pars: List<Size> = Errand.all.map(errand => fewest[errand.clerk])
+// The par of each errand. The search takes a moment, so the program does it once, as it starts.
+pub type Pars { fewest: Map<Place, Size> }
+  claim every errand: Errand { @fewest.has(errand.clerk) }
+  claim every place, count in @fewest { is_reached_in(place, count) }
+  claim every buttons: [Button] {
+    @fewest.get(destination(buttons).place) is some(count) and count <= buttons.size
+  }
 
-// The fewest buttons that reach this errand's clerk from the start of a call.
-pub fn Errand.par(self) -> Size { pars[Int(self)] }
+pub fn Pars.work_out() -> Pars {
+  fewest = routes.fewest_buttons()
+  if not Errand.all.all(errand => fewest.has(errand.clerk)) { panic("an errand has no route") }
+  Pars { fewest }
+}
+
+pub fn Pars.of_errand(self, errand: Errand) -> Size {
+  // Par can be made, and can't be beaten.
+  claim never panics
+  claim is_reached_in(errand.clerk, result)
+  claim every buttons: [Button] {
+    if destination(buttons).place == errand.clerk { result <= buttons.size }
+  }
+
+  @fewest[errand.clerk]
+}
 
 // Why the caller is ringing.
 pub table Errand.story(self) -> Str {

@@ -1,4 +1,3 @@
-import ./keypad
 import ./switchboard { dial }
 
 // Spoilers. These were worked out by hand, so a change that opens a shortcut is noticed.
@@ -7,7 +6,7 @@ table solution(errand: Errand) -> Str { :pen => "21332" }
 test "each errand's solution reaches its clerk in par" {
   errand = each(Errand.all)
   route = keypad.parse(solution(errand)) else panic("not buttons")
-  expect dial(route).place == errand.clerk and route.size == errand.par()
+  expect dial(route).place == errand.clerk and route.size == Pars.work_out().of_errand(errand)
 }
 
 test "each clerk has one errand, and each errand has a clerk" {

@@ -1,3 +1,5 @@
+import ./switchboard { dial }
+
 test "every place can be reached" { expect fewest_buttons().size == Place.all.size }
 
 test "each route leads where it says" {

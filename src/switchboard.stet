@@ -18,9 +18,22 @@ pub fn Line.after(self, button: Button) -> Line {
   Line { place: transfer.to, memory: @memory.changed(transfer.learns, transfer.forgets) }
 }
 
-// Returns where these buttons lead from the start of a call.
+// Where these buttons lead from the start of a call. It depends on nothing else, so anything that's
+// proved equal to it is the same on every call.
+pub spec fn destination(buttons: [Button]) -> Line {
+  last = buttons.last() else return Line.answered()
+  destination(buttons[..buttons.size - 1]).after(last)
+}
+
 pub fn dial(buttons: [Button]) -> Line {
+  claim result == destination(buttons)
+
   var line = Line.answered()
-  for button in buttons { line = line.after(button) }
+  for at, button in buttons {
+    invariant line == destination(buttons[..at])
+
+    line = line.after(button)
+  }
+
   line
 }
