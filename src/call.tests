@@ -1,0 +1,38 @@
+fn call_after(dialled: Str) -> Call {
+  var call = Call.new(:pen)
+  for button in keypad.parse(dialled) else panic("not buttons") { call.press(button) }
+  call
+}
+
+test "a call begins with the main menu being read out" {
+  heard = call_after("").heard()
+  expect heard.step is none and heard.recording.speech.starts_with("Thank you for calling")
+  expect heard.recording.prompts[0]
+    == switchboard.Prompt { button: :one, label: "for everyday banking" }
+}
+
+test "a diversion has its own remark" {
+  expect call_after("132").heard().step?.remark == "Connecting you now! But first, and only once:"
+  expect call_after("21332").heard().step?.remark == "It's ringing. It's actually ringing."
+}
+
+test "an aside is heard only if its fact is known" {
+  expect call_after("2").heard().asides == []
+  expect call_after("21*").heard().asides == ["Welcome back, warm lead."]
+}
+
+test "a button that isn't an option is refused, and still counts" {
+  call = call_after("27")
+  expect call.heard().step?.remark == "That option has sold out."
+  expect call.place() == :sales and call.buttons.size == 2
+}
+
+test "buttons after the end of a call don't count" {
+  call = call_after("2133211")
+  expect call.is_success() and call.buttons.size == 5
+}
+
+test "a dead end is over, but isn't a success" {
+  call = call_after("211")
+  expect call.is_over() and not call.is_success()
+}
