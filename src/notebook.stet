@@ -1,0 +1,94 @@
+// The caller's notes. This module can't see the scripts, so it knows only what it's been given.
+import unicode
+import ./keypad { Button }
+import ./places { Place }
+import ./switchboard { Heard, Recording, Step }
+
+// One thing worth writing down.
+pub type Finding =
+  | recording(Recording)
+  | aside(place: Place, text: Text)
+  | outcome(step: Step, to: Place)
+
+pub fn findings_in(heard: Heard) -> List<Finding> {
+  place = heard.recording.place
+  var findings: List<Finding> = [:recording(heard.recording)]
+  for text in heard.asides { findings.push(:aside(place, text)) }
+  if heard.step is some(step) { findings.push(:outcome(step, place)) }
+  findings
+}
+
+// Each finding is kept with the shortest sequence of buttons after which it has been heard.
+pub type Notebook { pub readonly notes: Map<Finding, List<Button>> = Map() }
+
+pub fn Notebook.new() -> Notebook { Notebook {} }
+
+pub fn Notebook.write(edit self, heard: Heard, route: [Button]) {
+  for finding in findings_in(heard) {
+    if @notes.get(finding) is some(known) and known.size <= route.size { continue }
+    @notes[finding] = route
+  }
+}
+
+pub data Aside { text: Text, route: List<Button> }
+pub data Outcome { button: Button, remark: Text, to: Place, route: List<Button> }
+
+// All that's been heard in one place, and where its buttons have been known to lead.
+pub data Page {
+  recording: Recording,
+  route: List<Button>,
+  asides: List<Aside> = [],
+  outcomes: List<Outcome> = [],
+}
+
+// Returns a page for each place that's been heard, in the order of their discovery.
+pub fn Notebook.pages(self) -> List<Page> {
+  // A place's recording is always written down before anything else about it.
+  var pages = Map<Place, Page>()
+  for finding, route in @notes {
+    match finding {
+      :recording(recording) => pages[recording.place] = Page { recording, route }
+      :aside(place, text) => pages[place].asides.push(Aside { text, route })
+      :outcome(step, to) => {
+        pages[step.from].outcomes.push(Outcome {
+          button: step.button,
+          remark: step.remark,
+          to,
+          route,
+        })
+      }
+    }
+  }
+
+  pages.values()
+}
+
+// Returns each place that this button has been known to lead to from here.
+pub fn Notebook.destinations(self, from: Place, button: Button) -> List<Place> {
+  var places = List<Place>()
+  for finding, _ in @notes {
+    if finding is :outcome(step, to) and step.from == from and step.button == button {
+      places.push_unique(to)
+    }
+  }
+
+  places
+}
+
+fn Page.searchable_text(self) -> Text {
+  place = @recording.place
+  var parts: List<Text> = [place.title, place.department.title, @recording.speech]
+  for prompt in @recording.prompts { parts.push(prompt.label) }
+  for aside in @asides { parts.push(aside.text) }
+  for outcome in @outcomes { parts.push("{outcome.remark} {outcome.to.title}") }
+  unicode.lower(parts.join(" "))
+}
+
+// Returns the pages that have every word of the query, in any order and either case.
+pub fn Notebook.search(self, query: Str) -> List<Page> {
+  words = unicode.lower(query)
+  @pages().filter(page => {
+    text = page.searchable_text()
+    words.words().all(word => text.contains(word))
+  })
+}
