@@ -10,10 +10,20 @@ pub type Finding =
   | aside(place: Place, text: Text)
   | outcome(step: Step, to: Place)
 
-pub fn findings_in(heard: Heard) -> List<Finding> {
+pub spec fn is_part_of(finding: Finding, heard: Heard) -> Bool {
+  match finding {
+    :recording(recording) => recording == heard.recording
+    :aside(place, text) => place == heard.recording.place and heard.asides.has(text)
+    :outcome(step, to) => heard.step == step and to == heard.recording.place
+  }
+}
+
+fn findings_in(heard: Heard) -> List<Finding> {
+  claim every finding: Finding { result.has(finding) == is_part_of(finding, heard) }
+
   place = heard.recording.place
   var findings: List<Finding> = [:recording(heard.recording)]
-  for text in heard.asides { findings.push(:aside(place, text)) }
+  findings.append(heard.asides.map(text => Finding.aside(place, text)))
   if heard.step is some(step) { findings.push(:outcome(step, place)) }
   findings
 }
@@ -24,6 +34,14 @@ pub type Notebook { pub readonly notes: Map<Finding, List<Button>> = Map() }
 pub fn Notebook.new() -> Notebook { Notebook {} }
 
 pub fn Notebook.write(edit self, heard: Heard, route: [Button]) {
+  claim every finding: Finding {
+    @notes.has(finding) == ((old @notes).has(finding) or is_part_of(finding, heard))
+  }
+
+  claim every finding, noted in @notes {
+    (old @notes).get(finding) == noted or (noted == route and is_part_of(finding, heard))
+  }
+
   for finding in findings_in(heard) {
     if @notes.get(finding) is some(known) and known.size <= route.size { continue }
     @notes[finding] = route
