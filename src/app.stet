@@ -5,7 +5,16 @@ import ./game { Game }
 
 pub type Screen = errands | call
 
-pub data App { game: Game, pars: Pars, screen: Screen = :errands, errand: Errand }
+// The notebook, while it's open. `selected` is a position among the pages that match the query.
+pub data Reading { query: Text = "", selected: Size = 0 }
+
+pub data App {
+  game: Game,
+  pars: Pars,
+  errand: Errand,
+  screen: Screen = :errands,
+  reading: Reading? = none,
+}
 
 fn first_to_do(game: Game) -> Errand? {
   Errand.all.first_where(errand => game.best(errand) is none)
@@ -29,4 +38,16 @@ pub fn App.ring(edit self) {
 pub fn App.hang_up(edit self) {
   if @latest_call().is_success() and first_to_do(@game) is some(next) { @errand = next }
   @screen = :errands
+}
+
+// During a call, it opens at the page for where the call has got to.
+pub fn App.open_notebook(edit self) {
+  var reading = Reading {}
+  if @screen is :call {
+    here = @latest_call().place()
+    reading.selected = @game.notebook.pages().find_where(page => page.recording.place == here)
+      else panic("what's heard is always in the notebook")
+  }
+
+  @reading = reading
 }

@@ -1,13 +1,15 @@
 // A Session runs the view with no terminal.
+import extra/tui { Frame }
 import ./game { Game }
 
-// Returns the text on the screen after these keys are typed.
-fn screen_after(keys: Str, size: (Int, Int) = (80, 24)) -> Text {
+fn frame_after(keys: Str, size: (Int, Int) = (80, 24)) -> Frame {
   var app = App.new(Game.new()), session = ui.Session.new(size)
   session.send_keys(keys, uses_alt: false)
-  frame = session.render((edit provider) => with ui.View = edit provider { show(edit app) })
-  frame.text()
+  session.render((edit provider) => with ui.View = edit provider { show(edit app) })
 }
+
+// Returns the text on the screen after these keys are typed.
+fn screen_after(keys: Str, size: (Int, Int) = (80, 24)) -> Text { frame_after(keys, size).text() }
 
 // Returns the words of the first row that has this text, without its border.
 fn row_with(screen: Str, text: Str) -> Text {
@@ -54,4 +56,51 @@ test "a dead end takes no more digits, and Enter redials" {
 test "a long call shows its latest keys" {
   expect row_with(screen_after("\r" + "*".repeat(100) + "13"), "par 5")
     .ends_with("**13 102 keys, par 5")
+}
+
+const up = "\x1b[A"
+const page_down = "\x1b[6~"
+
+test "the notebook is blank before the first call" {
+  expect screen_after("n").contains("It's blank")
+}
+
+test "the notebook opens at the current menu, and says how each outcome came about" {
+  screen = screen_after("\r132r21332r13n")
+  expect screen.contains("Customer Delight: Your local branch")
+  expect screen.contains("1 for opening hours (not tried)")
+  expect screen.contains("→ The Platinum offer [dial 132]")
+    and screen.contains("→ Doreen [dial 21332]")
+}
+
+test "the arrows turn the pages" {
+  expect screen_after("\r13n{up}").contains("Customer Delight: Everyday banking")
+}
+
+test "typing searches, even with the letters and digits that are shortcuts elsewhere" {
+  screen = screen_after("\r2r13nspecially")
+  expect screen.contains("1 page") and screen.contains("Sales: Exciting offers")
+  expect screen_after("\r13nqr2").contains("You haven't heard anything like that.")
+  expect screen_after("\r13nqr2\x1b") == screen_after("\r13")
+}
+
+test "a menu that hasn't been heard can't be found" {
+  expect screen_after("\r13ntrolley").contains("You haven't heard")
+  expect screen_after("\r132ntrolley").contains("Sales: The Platinum offer")
+}
+
+test "the words that were found are marked" {
+  expect ui.highlighted_text(frame_after("\r13nWINE")).contains("wine")
+}
+
+test "buttons that did nothing share a line" {
+  expect screen_after("\r1397n").contains("7 9 did nothing. What a wonderful choice!")
+}
+
+test "a long page scrolls, and the next one starts at its top" {
+  keys = "\r132r13n"
+  short = (80, 7)
+  expect not screen_after(keys, short).contains("to go back")
+  expect screen_after(keys + page_down, short).contains("to go back")
+  expect screen_after(keys + page_down + up + up, short) == screen_after(keys + up + up, short)
 }

@@ -6,6 +6,7 @@ pub const plain = Style {}
 pub const strong = Style { bold: true }
 pub const faint = Style { dim: true }
 pub const remark = Style { color: :yellow, italic: true }
+pub const route = Style { color: :cyan }
 pub const success = Style { color: :green, bold: true }
 
 table color(department: Department) -> Color {
