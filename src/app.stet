@@ -14,6 +14,7 @@ pub data App {
   errand: Errand,
   screen: Screen = :errands,
   reading: Reading? = none,
+  warning: Text? = none,
 }
 
 fn first_to_do(game: Game) -> Errand? {

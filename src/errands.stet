@@ -1,4 +1,5 @@
 // The errands, each of which only one clerk can do.
+import json { Json }
 import ./keypad { Button }
 import ./places { Place }
 import ./routes { is_reached_in }
@@ -7,6 +8,8 @@ import ./switchboard { destination }
 pub table Errand | clerk: Place | title: Str {
   pen            | :doreen      | "Return a pen"
 }
+
+pub Errand is Json
 
 // The par of each errand. The search takes a moment, so the program does it once, as it starts.
 pub type Pars { fewest: Map<Place, Size> }

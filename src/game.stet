@@ -64,3 +64,10 @@ pub fn Game.best(self, errand: Errand) -> Size? {
 pub fn Game.calls_about(self, errand: Errand) -> Size {
   @calls.count(call => call.errand == errand)
 }
+
+// How far a game has got. It changes whenever the game does, since calls only ever grow.
+pub data Progress { calls: Size, buttons_in_last: Size? }
+
+pub fn Game.progress(self) -> Progress {
+  Progress { calls: @calls.size, buttons_in_last: @calls.last()?.buttons.size }
+}

@@ -1,38 +1,102 @@
-// These tests run the real main on a fake terminal. Time is simulated, so waiting takes no time.
-import sockets { FakeSignals }
-import system { FakeEnv, FakeLog, FakeStdin, FakeStdout }
-import unix { FakeTerminal }
-
-with Env = FakeEnv.new(),
-  Log = FakeLog.new(),
-  Signals = FakeSignals.new(),
-  Stdin = FakeStdin { input: [], stays_open: true },
-  Stdout, Console = FakeStdout.new(),
-  Terminal = FakeTerminal.new()
-
-test "q quits, and the terminal is put back" {
-  // If the q were lost, the program would rightly keep running.
-  run_as_written()
-  Stdin.after(1s, "\r")
-  Stdin.after(2s, "q")
-  expect main() == 0 and Terminal.mode is :normal
-  expect Stdout.out.contains("Main menu")
+// These tests run the real main on a simulated machine, where waiting takes no time.
+import extra/tui
+import server/scenarios {
+  HostProcess, becomes_true, power_loss, read_file, run_command, set_disk_fault, start_command,
+  wait, write_file,
 }
 
-test "Ctrl-C isn't a success" {
-  run_as_written()
-  Stdin.after(1s, "\x03")
-  expect main() == 130
+const notebook_file = "state/reach-a-human-being/calls.json"
+const leave_full_screen = "\x1b[?1049l"
+
+fn on_machine(scene: fn()) {
+  scenarios.run(main, autostart: false, settings: ["XDG_STATE_HOME=state"], scene)
 }
 
-test "the terminal is put back after SIGTERM" {
-  run_as_written()  // If the signal were lost, the program would rightly keep running.
-  Signals.after(1s, :term)
-  _ = main()
-  expect Terminal.mode is :normal and Signals.exit_signal == :term
+fn screen(player: HostProcess) -> Text {
+  var pane = tui.Pane.new(80, 24, 0)
+  _ = pane.push(player.terminal_output().bytes)
+  pane.frame(0).text()
 }
 
-test "it says so if there's no terminal" {
-  Terminal.attached = false
-  expect main() == 1 and Log.lines.any(line => line.contains("can't use the terminal"))
+// Types the keys, and waits for the screen to show the text.
+fn press(player: HostProcess, keys: Str, expected: Str) {
+  player.type_text(keys)
+  expect becomes_true(1s, () => screen(player).contains(expected))
+}
+
+fn start_game() -> HostProcess {
+  player = start_command("", has_terminal: true)
+  press(player, "", "Things to do")
+  player
+}
+
+test "the notebook outlasts a quit, Ctrl-C or SIGTERM in the middle of a call" with scenarios {
+  how = each("q", "\x03", "")
+  on_machine(() => {
+    first = start_game()
+    press(first, "\r13", "wine bar")
+    if how.is_empty() { first.signal(:term) } else { first.type_text(how) }
+    expect first.wait_for_exit(10s) == match how {
+      "q" => 0
+      "\x03" => 130
+      else => 143
+    }
+
+    expect first.terminal_output().contains(leave_full_screen)
+    press(start_game(), "ncupboard", "wine bar")
+  })
+}
+
+test "a score outlasts a power cut a second later" with scenarios {
+  on_machine(() => {
+    press(start_game(), "\r21332", "That's par")
+    wait(1s)
+    power_loss()
+    press(start_game(), "", "at par")
+  })
+}
+
+test "a second copy is refused, and the first carries on" with scenarios {
+  on_machine(() => {
+    first = start_game()
+    second = start_command("", has_terminal: true)
+    expect second.wait_for_exit(10s) == 1 and screen(second).contains("the line is engaged")
+    press(first, "\r2", "specially selected")
+  })
+}
+
+test "a damaged file is left alone" with scenarios {
+  on_machine(() => {
+    write_file(notebook_file, "shopping list")
+    result = run_command("")
+    expect result.exit_code == 1 and result.stderr.contains("it's damaged")
+    expect read_file(notebook_file) == "shopping list"
+  })
+}
+
+test "a full disk gets a warning, until a save succeeds" with scenarios {
+  on_machine(() => {
+    player = start_game()
+    set_disk_fault(:full)
+    press(player, "\r13", "Not saved")
+    set_disk_fault(:ok)
+    expect becomes_true(1s, () => not screen(player).contains("Not saved"))
+    expect read_file(notebook_file) == `{"edition":1,"calls":[{"errand":"pen","dialled":"13"}]}`
+  })
+}
+
+test "quitting with the notebook unsaved is a failure" with scenarios {
+  on_machine(() => {
+    player = start_game()
+    set_disk_fault(:full)
+    player.type_text("\r1q")
+    expect player.wait_for_exit(10s) == 1 and screen(player).contains("can't save the notebook")
+  })
+}
+
+test "it says so if there's no terminal" with scenarios {
+  on_machine(() => {
+    result = run_command("")
+    expect result.exit_code == 1 and result.stderr.contains("can't use the terminal")
+  })
 }

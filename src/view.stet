@@ -20,6 +20,7 @@ pub fn show(edit app: App) {
       if ui.is_pressed(:char('q'), help: "quit") { ui.quit() }
     }
 
+    if app.warning is some(warning) { ui.label(warning, style: ui.theme().error) }
     ui.key_help()
   })
 }

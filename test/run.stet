@@ -13,25 +13,37 @@ fn wait_for(terminal: net.Conn, edit screen: tui.Pane, text: Str) {
   }
 }
 
-fn main() {
+// Starts the game, takes each turn by typing its keys and waiting for its text, and quits.
+fn play(turns: [(Str, Str)]) {
   program = settings.program("PROGRAM") else panic("PROGRAM isn't set")
   options = exec.Start {
     input: :terminal,
     output: :terminal,
     rows: 24,
     columns: 80,
+    settings: [exec.EnvVar { name: "XDG_STATE_HOME", value: "state" }],
     input_permit: exec.any_input(),
   }
 
   :started(child) = exec.start(program, options) else panic("it didn't start")
   terminal = Exec.stream(child, :input) else panic("it has no terminal")
   var screen = tui.Pane.new(80, 24, 0)
-  wait_for(terminal, edit screen, "Return a pen")
-  terminal.add("\r21332".bytes)
-  wait_for(terminal, edit screen, "That's par.")
+  wait_for(terminal, edit screen, "Things to do")
+  for (keys, expected) in turns {
+    terminal.add(keys.bytes)
+    wait_for(terminal, edit screen, expected)
+  }
+
   terminal.add("q".bytes)
 
   // Read to the end, since it can't end while the terminal's buffer is full.
   while tasks.limit_waits(10s, () => terminal.next()) is not none {}
   if not exec.wait_for_end(child) is :exited(0) { panic("it didn't end cleanly") }
+}
+
+fn main() {
+  play([("\r21332", "That's par.")])
+
+  // The second run has the first one's score and notebook.
+  play([("", "at par"), ("ntrolley", "Imagine a card"), ("\x1b", "Things to do")])
 }
