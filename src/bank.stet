@@ -1,6 +1,7 @@
 // The whole telephone system of Tarry & Linger: a script for each place.
 import ./departments/delight
 import ./departments/sales
+import ./departments/security
 import ./places { Place }
 import ./script { Script }
 
@@ -9,10 +10,19 @@ table written_for(place: Place) -> Script {
   :everyday     => delight.everyday
   :branch       => delight.branch
   :doreen       => delight.doreen
+  :cards        => delight.cards
   :sales        => sales.lobby
   :offer        => sales.offer
   :are_you_sure => sales.are_you_sure
   :platinum     => sales.platinum
+  :security     => security.lobby
+  :safety_tips  => security.safety_tips
+  :password     => security.password
+  :first_pet    => security.first_pet
+  :cleared      => security.cleared
+  :fraud        => security.fraud
+  :confession   => security.confession
+  :raj          => security.raj
 }
 
 const scripts: List<Script> = Place.all.map(place => written_for(place))

@@ -3,10 +3,12 @@ import json { Json }
 import ./keypad { Button }
 import ./places { Place }
 import ./routes { is_reached_in }
+import ./script { paragraph }
 import ./switchboard { destination }
 
 pub table Errand | clerk: Place | title: Str {
   pen            | :doreen      | "Return a pen"
+  card           | :raj         | "Unblock your card"
 }
 
 pub Errand is Json
@@ -37,11 +39,21 @@ pub fn Pars.of_errand(self, errand: Errand) -> Size {
 }
 
 // Why the caller is ringing.
-pub table Errand.story(self) -> Str {
-  :pen => "You left your local branch with its pen, and its chain, and some of the counter."
+pub fn Errand.story(self) -> Text { paragraph(story(self)) }
+
+table story(errand: Errand) -> Str {
+  :pen  => "You left your local branch with its pen, and its chain, and some of the counter."
+  :card => """
+    Your card was blocked for unusual activity. You had bought a vegetable.
+    """
 }
 
 // What happens once the right clerk has answered.
-pub table Errand.ending(self) -> Str {
-  :pen => "You mention the pen. \"Oh, keep it, love. It's never worked.\" It takes four seconds."
+pub fn Errand.ending(self) -> Text { paragraph(ending(self)) }
+
+table ending(errand: Errand) -> Str {
+  :pen  => "You mention the pen. \"Oh, keep it, love. It's never worked.\" It takes four seconds."
+  :card => """
+    "A leek, was it? Yes, that would do it." Raj presses one key. Somewhere, a till beeps.
+    """
 }

@@ -1,7 +1,10 @@
 import ./switchboard { dial }
 
 // Spoilers. These were worked out by hand, so a change that opens a shortcut is noticed.
-table solution(errand: Errand) -> Str { :pen => "21332" }
+table solution(errand: Errand) -> Str {
+  :pen  => "21332"
+  :card => "31233312"
+}
 
 test "each errand's solution reaches its clerk in par" {
   errand = each(Errand.all)

@@ -42,6 +42,11 @@ test "a search doesn't find an aside or a remark until it's been heard" {
   expect found(game_after(["22"]), "rung") == [:sales]
 }
 
+test "a clerk reached on another errand doesn't count for either" {
+  game = game_after(["31233312"])
+  expect game.best(:pen) is none and game.best(:card) is none
+}
+
 test "the best score is that of the shortest successful call" {
   expect game_after(["13", "211"]).best(:pen) is none
   expect game_after(["132332", "21332", "1", "21**132"]).best(:pen) == 5

@@ -4,6 +4,7 @@
 pub table Department | title: Str         | refusal: Str {
   delight            | "Customer Delight" | "What a wonderful choice! It isn't one of the options."
   sales              | "Sales"            | "That option has sold out."
+  security           | "Security"         | "That is just what an impostor would press."
 }
 
 // A call ends when it reaches a clerk or a dead end.
@@ -14,8 +15,17 @@ pub table Place | department: Department | kind: Kind | title: Str {
   everyday      | :delight               | :menu      | "Everyday banking"
   branch        | :delight               | :menu      | "Your local branch"
   doreen        | :delight               | :clerk     | "Doreen"
+  cards         | :delight               | :menu      | "Cards"
   sales         | :sales                 | :menu      | "Exciting offers"
   offer         | :sales                 | :menu      | "The Platinum offer"
   are_you_sure  | :sales                 | :menu      | "Are you sure?"
   platinum      | :sales                 | :dead_end  | "Welcome to Platinum"
+  security      | :security              | :menu      | "Security"
+  safety_tips   | :security              | :menu      | "Staying safe"
+  password      | :security              | :menu      | "Question one"
+  first_pet     | :security              | :menu      | "Question two"
+  cleared       | :security              | :menu      | "You are you"
+  fraud         | :security              | :menu      | "Fraud Helpline"
+  confession    | :security              | :dead_end  | "Confessions"
+  raj           | :security              | :clerk     | "Raj"
 }

@@ -22,9 +22,11 @@ pub data Aside { fact: Fact, text: Text }
 
 pub data Script { speech: Text, asides: List<Aside>, options: List<Option> }
 
-// The line breaks in `speech` are only there to suit the source file.
+// Removes the line breaks that are only there to suit the source file.
+pub fn paragraph(text: Str) -> Text { text.replace("\n", " ") }
+
 pub fn Script.new(speech: Str, options: [Option] = [], asides: [Aside] = []) -> Script {
-  Script { speech: speech.replace("\n", " "), asides, options }
+  Script { speech: paragraph(speech), asides, options }
 }
 
 pub fn Script.option_for(self, button: Button) -> read Option? {

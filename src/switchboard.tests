@@ -18,3 +18,15 @@ test "no button does anything once the call is over" {
   ended = dial([:two, :one, :one])
   expect ended.is_over() and ended.after(button) == ended
 }
+
+test "the card desk answers only a verified caller" {
+  expect reached("112") == :security
+  expect reached("31233312") == :raj
+}
+
+test "Security forgets a caller who leaves by the front door" {
+  expect reached("31231" + "112") == :security
+  expect reached("3123**" + "112") == :security
+}
+
+test "Security doesn't forget a suspect" { expect reached("311**" + "31") == :fraud }

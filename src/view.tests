@@ -58,6 +58,7 @@ test "a long call shows its latest keys" {
     .ends_with("**13 102 keys, par 5")
 }
 
+const down = "\x1b[B"
 const up = "\x1b[A"
 const page_down = "\x1b[6~"
 
@@ -103,4 +104,14 @@ test "a long page scrolls, and the next one starts at its top" {
   expect not screen_after(keys, short).contains("to go back")
   expect screen_after(keys + page_down, short).contains("to go back")
   expect screen_after(keys + page_down + up + up, short) == screen_after(keys + up + up, short)
+}
+
+test "the arrows choose an errand, and another errand's clerk is no help" {
+  screen = screen_after("{down}\r21332")
+  expect screen.contains("Unblock your card") and screen.contains("Doreen is ever so sorry")
+  expect row_with(screen_after("{down}\r21332\x1b"), "Unblock your card") == "Unblock your card 1 8"
+}
+
+test "after a success, the next errand is selected" {
+  expect ui.highlighted_text(frame_after("\r21332\r")).contains("Unblock your card")
 }

@@ -10,13 +10,27 @@ pub const main_menu = Script(
   [
     option(:one, "for everyday banking", go(:everyday)),
     option(:two, "for exciting offers", go(:sales)),
+    option(:three, "for Security", go(:security)),
     back(go(:main, "There is nothing before the main menu.")),
   ],
 )
 
-pub const everyday = Script("Everyday banking! Available on selected days.", [
-  option(:three, "for your local branch", go(:branch)),
-  back(go(:main)),
+pub const everyday = Script(
+  "Everyday banking! Available on selected days.",
+  [
+    option(:one, "for cards", go(:cards)),
+    option(:three, "for your local branch", go(:branch)),
+    back(go(:main)),
+  ],
+  [aside(:verified, "And may we say, you sound just like yourself.")],
+)
+
+pub const cards = Script("Cards! Your flexible acquaintance.", [
+  option(:one, "if your card is lost", go(:cards, "Have you tried your other coat?")),
+  option(:two, "if your card is blocked", go(:raj, "Oh, it's you! Putting you through."))
+    .but_without(:verified, go(:security, "We'd love to help, whoever you are. Come back as you.")),
+  option(:three, "to put a puppy on your card", play_offer("Puppies are a Platinum feature!")),
+  back(go(:everyday)),
 ])
 
 pub const branch = Script(

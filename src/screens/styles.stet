@@ -10,8 +10,9 @@ pub const route = Style { color: :cyan }
 pub const success = Style { color: :green, bold: true }
 
 table color(department: Department) -> Color {
-  :delight => :magenta
-  :sales   => :yellow
+  :delight  => :magenta
+  :sales    => :yellow
+  :security => :red
 }
 
 pub fn of_department(department: Department) -> Style {
