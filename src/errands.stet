@@ -9,6 +9,7 @@ import ./switchboard { destination }
 pub table Errand | clerk: Place | title: Str {
   pen            | :doreen      | "Return a pen"
   card           | :raj         | "Unblock your card"
+  address        | :ingrid      | "Change your address"
 }
 
 pub Errand is Json
@@ -42,9 +43,13 @@ pub fn Pars.of_errand(self, errand: Errand) -> Size {
 pub fn Errand.story(self) -> Text { paragraph(story(self)) }
 
 table story(errand: Errand) -> Str {
-  :pen  => "You left your local branch with its pen, and its chain, and some of the counter."
-  :card => """
+  :pen     => "You left your local branch with its pen, and its chain, and some of the counter."
+  :card    => """
     Your card was blocked for unusual activity. You had bought a vegetable.
+    """
+  :address => """
+    You have moved next door. The bank still writes to your old house, whose new owner has started
+    replying.
     """
 }
 
@@ -52,8 +57,11 @@ table story(errand: Errand) -> Str {
 pub fn Errand.ending(self) -> Text { paragraph(ending(self)) }
 
 table ending(errand: Errand) -> Str {
-  :pen  => "You mention the pen. \"Oh, keep it, love. It's never worked.\" It takes four seconds."
-  :card => """
+  :pen     => "You mention the pen. \"Oh, keep it, love. It's never worked.\" It takes four seconds."
+  :card    => """
     "A leek, was it? Yes, that would do it." Raj presses one key. Somewhere, a till beeps.
+    """
+  :address => """
+    Ingrid changes a 14 to a 16. "There. We'll send confirmation to your old address."
     """
 }

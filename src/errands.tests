@@ -2,8 +2,9 @@ import ./switchboard { dial }
 
 // Spoilers. These were worked out by hand, so a change that opens a shortcut is noticed.
 table solution(errand: Errand) -> Str {
-  :pen  => "21332"
-  :card => "31233312"
+  :pen     => "21332"
+  :card    => "31233312"
+  :address => "4122321"
 }
 
 test "each errand's solution reaches its clerk in par" {

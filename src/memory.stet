@@ -4,6 +4,7 @@ pub type Fact =
   | heard_offer  // The caller has heard about the Platinum card.
   | verified     // The caller has passed Security's questions.
   | suspect      // The caller has failed them.
+  | abroad       // The caller has claimed to be abroad.
 
 // A set of facts. It's a bit for each, since the search for par makes a great many of these.
 pub type Memory { bits: u32 }

@@ -5,6 +5,7 @@ pub table Department | title: Str         | refusal: Str {
   delight            | "Customer Delight" | "What a wonderful choice! It isn't one of the options."
   sales              | "Sales"            | "That option has sold out."
   security           | "Security"         | "That is just what an impostor would press."
+  international      | "International"    | "Pardon? Scusi? That number is foreign to us."
 }
 
 // A call ends when it reaches a clerk or a dead end.
@@ -16,6 +17,8 @@ pub table Place | department: Department | kind: Kind | title: Str {
   branch        | :delight               | :menu      | "Your local branch"
   doreen        | :delight               | :clerk     | "Doreen"
   cards         | :delight               | :menu      | "Cards"
+  accounts      | :delight               | :menu      | "Accounts"
+  office_closed | :delight               | :dead_end  | "Office hours"
   sales         | :sales                 | :menu      | "Exciting offers"
   offer         | :sales                 | :menu      | "The Platinum offer"
   are_you_sure  | :sales                 | :menu      | "Are you sure?"
@@ -28,4 +31,8 @@ pub table Place | department: Department | kind: Kind | title: Str {
   fraud         | :security              | :menu      | "Fraud Helpline"
   confession    | :security              | :dead_end  | "Confessions"
   raj           | :security              | :clerk     | "Raj"
+  international | :international         | :menu      | "International"
+  whereabouts   | :international         | :menu      | "Your whereabouts"
+  overseas      | :international         | :menu      | "Overseas callers"
+  ingrid        | :international         | :clerk     | "Ingrid"
 }

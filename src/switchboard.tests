@@ -30,3 +30,12 @@ test "Security forgets a caller who leaves by the front door" {
 }
 
 test "Security doesn't forget a suspect" { expect reached("311**" + "31") == :fraud }
+
+test "the address desk is open only to a caller who's abroad" {
+  expect reached("121") == :office_closed
+  expect reached("4122321") == :ingrid
+}
+
+test "a caller who's abroad is kept from everyday banking, even after going back" {
+  expect reached("412**1") == :international
+}

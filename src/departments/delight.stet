@@ -8,17 +8,21 @@ pub const main_menu = Script(
     carefully, as our options have changed, and so have we.
     """,
   [
-    option(:one, "for everyday banking", go(:everyday)),
+    option(:one, "for everyday banking", go(:everyday))
+      .but_if([:abroad], go(:international, "Everyday? On a day like yours? We won't hear of it!")),
     option(:two, "for exciting offers", go(:sales)),
     option(:three, "for Security", go(:security)),
+    option(:four, "for travel and foreign money", go(:international)),
     back(go(:main, "There is nothing before the main menu.")),
   ],
+  [aside(:abroad, "Wish we were there!")],
 )
 
 pub const everyday = Script(
   "Everyday banking! Available on selected days.",
   [
     option(:one, "for cards", go(:cards)),
+    option(:two, "for accounts", go(:accounts)),
     option(:three, "for your local branch", go(:branch)),
     back(go(:main)),
   ],
@@ -32,6 +36,17 @@ pub const cards = Script("Cards! Your flexible acquaintance.", [
   option(:three, "to put a puppy on your card", play_offer("Puppies are a Platinum feature!")),
   back(go(:everyday)),
 ])
+
+pub const accounts = Script("Accounts! It's your money, in a sense.", [
+  option(:one, "to change your address", go(:office_closed))
+    .but_if([:abroad], go(:ingrid, "Goodness knows what time it is there. Trying the night desk.")),
+  back(go(:everyday)),
+])
+
+pub const office_closed = Script("""
+  You just missed us! Our office is closed at this time, which is any time in this country.
+  Customers in other time zones are served around the clock. Goodbye!
+  """)
 
 pub const branch = Script(
   "Great news! Your local branch is now a wine bar. We have kept a cupboard.",

@@ -10,9 +10,10 @@ pub const route = Style { color: :cyan }
 pub const success = Style { color: :green, bold: true }
 
 table color(department: Department) -> Color {
-  :delight  => :magenta
-  :sales    => :yellow
-  :security => :red
+  :delight       => :magenta
+  :sales         => :yellow
+  :security      => :red
+  :international => :cyan
 }
 
 pub fn of_department(department: Department) -> Style {
