@@ -1,35 +1,48 @@
 // The whole telephone system of Tarry & Linger: a script for each place.
 import ./departments/delight
 import ./departments/international
+import ./departments/legacy
 import ./departments/sales
 import ./departments/security
 import ./places { Place }
 import ./script { Script }
 
 table written_for(place: Place) -> Script {
-  :main          => delight.main_menu
-  :everyday      => delight.everyday
-  :branch        => delight.branch
-  :doreen        => delight.doreen
-  :cards         => delight.cards
-  :accounts      => delight.accounts
-  :office_closed => delight.office_closed
-  :sales         => sales.lobby
-  :offer         => sales.offer
-  :are_you_sure  => sales.are_you_sure
-  :platinum      => sales.platinum
-  :security      => security.lobby
-  :safety_tips   => security.safety_tips
-  :password      => security.password
-  :first_pet     => security.first_pet
-  :cleared       => security.cleared
-  :fraud         => security.fraud
-  :confession    => security.confession
-  :raj           => security.raj
-  :international => international.lobby
-  :whereabouts   => international.whereabouts
-  :overseas      => international.overseas
-  :ingrid        => international.ingrid
+  :main            => delight.main_menu
+  :everyday        => delight.everyday
+  :branch          => delight.branch
+  :doreen          => delight.doreen
+  :cards           => delight.cards
+  :accounts        => delight.accounts
+  :office_closed   => delight.office_closed
+  :telephone_help  => delight.telephone_help
+  :hold            => delight.hold
+  :still_on_hold   => delight.still_on_hold
+  :call_back       => delight.call_back
+  :sales           => sales.lobby
+  :offer           => sales.offer
+  :are_you_sure    => sales.are_you_sure
+  :platinum        => sales.platinum
+  :security        => security.lobby
+  :safety_tips     => security.safety_tips
+  :password        => security.password
+  :first_pet       => security.first_pet
+  :cleared         => security.cleared
+  :fraud           => security.fraud
+  :confession      => security.confession
+  :raj             => security.raj
+  :international   => international.lobby
+  :whereabouts     => international.whereabouts
+  :overseas        => international.overseas
+  :ingrid          => international.ingrid
+  :legacy          => legacy.lobby
+  :directory       => legacy.directory
+  :notices         => legacy.notices
+  :extension       => legacy.extension
+  :extension_five  => legacy.extension_five
+  :extension_eight => legacy.extension_eight
+  :fax             => legacy.fax
+  :stan            => legacy.stan
 }
 
 const scripts: List<Script> = Place.all.map(place => written_for(place))

@@ -10,6 +10,7 @@ pub table Errand | clerk: Place | title: Str {
   pen            | :doreen      | "Return a pen"
   card           | :raj         | "Unblock your card"
   address        | :ingrid      | "Change your address"
+  name           | :stan        | "Correct your name"
 }
 
 pub Errand is Json
@@ -51,6 +52,10 @@ table story(errand: Errand) -> Str {
     You have moved next door. The bank still writes to your old house, whose new owner has started
     replying.
     """
+  :name    => """
+    Since 1987, your statements have been addressed to a Mr Do Not Use. It has begun to affect your
+    confidence.
+    """
 }
 
 // What happens once the right clerk has answered.
@@ -63,5 +68,9 @@ table ending(errand: Errand) -> Str {
     """
   :address => """
     Ingrid changes a 14 to a 16. "There. We'll send confirmation to your old address."
+    """
+  :name    => """
+    You spell it twice. There is a smell of correcting fluid, even over the phone. "Lovely. That'll
+    go out in the next post, Mr Use."
     """
 }

@@ -5,6 +5,7 @@ table solution(errand: Errand) -> Str {
   :pen     => "21332"
   :card    => "31233312"
   :address => "4122321"
+  :name    => "1439385"
 }
 
 test "each errand's solution reaches its clerk in par" {

@@ -5,6 +5,7 @@ pub type Fact =
   | verified     // The caller has passed Security's questions.
   | suspect      // The caller has failed them.
   | abroad       // The caller has claimed to be abroad.
+  | rotary       // The caller has claimed to have a rotary telephone.
 
 // A set of facts. It's a bit for each, since the search for par makes a great many of these.
 pub type Memory { bits: u32 }

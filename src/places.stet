@@ -6,33 +6,46 @@ pub table Department | title: Str         | refusal: Str {
   sales              | "Sales"            | "That option has sold out."
   security           | "Security"         | "That is just what an impostor would press."
   international      | "International"    | "Pardon? Scusi? That number is foreign to us."
+  legacy             | "Legacy Systems"   | "SYNTAX ERROR."
 }
 
 // A call ends when it reaches a clerk or a dead end.
 pub type Kind = menu | clerk | dead_end
 
-pub table Place | department: Department | kind: Kind | title: Str {
-  main          | :delight               | :menu      | "Main menu"
-  everyday      | :delight               | :menu      | "Everyday banking"
-  branch        | :delight               | :menu      | "Your local branch"
-  doreen        | :delight               | :clerk     | "Doreen"
-  cards         | :delight               | :menu      | "Cards"
-  accounts      | :delight               | :menu      | "Accounts"
-  office_closed | :delight               | :dead_end  | "Office hours"
-  sales         | :sales                 | :menu      | "Exciting offers"
-  offer         | :sales                 | :menu      | "The Platinum offer"
-  are_you_sure  | :sales                 | :menu      | "Are you sure?"
-  platinum      | :sales                 | :dead_end  | "Welcome to Platinum"
-  security      | :security              | :menu      | "Security"
-  safety_tips   | :security              | :menu      | "Staying safe"
-  password      | :security              | :menu      | "Question one"
-  first_pet     | :security              | :menu      | "Question two"
-  cleared       | :security              | :menu      | "You are you"
-  fraud         | :security              | :menu      | "Fraud Helpline"
-  confession    | :security              | :dead_end  | "Confessions"
-  raj           | :security              | :clerk     | "Raj"
-  international | :international         | :menu      | "International"
-  whereabouts   | :international         | :menu      | "Your whereabouts"
-  overseas      | :international         | :menu      | "Overseas callers"
-  ingrid        | :international         | :clerk     | "Ingrid"
+pub table Place   | department: Department | kind: Kind | title: Str {
+  main            | :delight               | :menu      | "Main menu"
+  everyday        | :delight               | :menu      | "Everyday banking"
+  branch          | :delight               | :menu      | "Your local branch"
+  doreen          | :delight               | :clerk     | "Doreen"
+  cards           | :delight               | :menu      | "Cards"
+  accounts        | :delight               | :menu      | "Accounts"
+  office_closed   | :delight               | :dead_end  | "Office hours"
+  telephone_help  | :delight               | :menu      | "Telephone help"
+  hold            | :delight               | :menu      | "On hold"
+  still_on_hold   | :delight               | :menu      | "Still on hold"
+  call_back       | :delight               | :dead_end  | "We'll call you"
+  sales           | :sales                 | :menu      | "Exciting offers"
+  offer           | :sales                 | :menu      | "The Platinum offer"
+  are_you_sure    | :sales                 | :menu      | "Are you sure?"
+  platinum        | :sales                 | :dead_end  | "Welcome to Platinum"
+  security        | :security              | :menu      | "Security"
+  safety_tips     | :security              | :menu      | "Staying safe"
+  password        | :security              | :menu      | "Question one"
+  first_pet       | :security              | :menu      | "Question two"
+  cleared         | :security              | :menu      | "You are you"
+  fraud           | :security              | :menu      | "Fraud Helpline"
+  confession      | :security              | :dead_end  | "Confessions"
+  raj             | :security              | :clerk     | "Raj"
+  international   | :international         | :menu      | "International"
+  whereabouts     | :international         | :menu      | "Your whereabouts"
+  overseas        | :international         | :menu      | "Overseas callers"
+  ingrid          | :international         | :clerk     | "Ingrid"
+  legacy          | :legacy                | :menu      | "TELEBANK 2000"
+  directory       | :legacy                | :menu      | "DIRECTORY"
+  notices         | :legacy                | :menu      | "STAFF NOTICES"
+  extension       | :legacy                | :menu      | "EXTENSION __"
+  extension_five  | :legacy                | :menu      | "EXTENSION 5_"
+  extension_eight | :legacy                | :menu      | "EXTENSION 8_"
+  fax             | :legacy                | :dead_end  | "FAX MACHINE"
+  stan            | :legacy                | :clerk     | "Stan"
 }

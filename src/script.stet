@@ -41,6 +41,8 @@ pub fn option(button: Button, label: Str, usual: Transfer) -> Option {
   Option { button, label: some(label), usual }
 }
 
+pub fn unlisted(button: Button, usual: Transfer) -> Option { Option { button, label: none, usual } }
+
 // Each menu decides for itself where "back" is, and what's forgotten on the way.
 pub fn back(usual: Transfer) -> Option { option(:star, "to go back", usual) }
 

@@ -39,3 +39,14 @@ test "the address desk is open only to a caller who's abroad" {
 test "a caller who's abroad is kept from everyday banking, even after going back" {
   expect reached("412**1") == :international
 }
+
+test "an extension needs a rotary telephone, and is dialled backwards" {
+  expect reached("9385") == :legacy
+  expect reached("1439358") == :fax
+  expect reached("1439385") == :stan
+}
+
+test "going back in Legacy Systems wipes every department's notes" {
+  expect dial(keypad.parse("143" + "21**" + "311**" + "412**" + "9*") else panic("not buttons"))
+    == Line.answered()
+}

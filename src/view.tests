@@ -115,3 +115,9 @@ test "the arrows choose an errand, and another errand's clerk is no help" {
 test "after a success, the next errand is selected" {
   expect ui.highlighted_text(frame_after("\r21332\r")).contains("Unblock your card")
 }
+
+test "an option that isn't read out appears in the notebook only once it's been tried" {
+  expect not screen_after("\rn").contains("not read out")
+  expect not screen_after("\r9*").contains("TELEBANK")
+  expect screen_after("\r9*n").contains("9 (not read out)")
+}

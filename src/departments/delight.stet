@@ -1,5 +1,5 @@
 // Customer Delight answers the phone, and is thrilled about it.
-import ../script { Script, aside, back, go, option }
+import ../script { Script, aside, back, go, option, unlisted }
 import ./sales { play_offer }
 
 pub const main_menu = Script(
@@ -13,6 +13,7 @@ pub const main_menu = Script(
     option(:two, "for exciting offers", go(:sales)),
     option(:three, "for Security", go(:security)),
     option(:four, "for travel and foreign money", go(:international)),
+    unlisted(:nine, go(:legacy, "(A clunk, and a smell of warm dust.)")),
     back(go(:main, "There is nothing before the main menu.")),
   ],
   [aside(:abroad, "Wish we were there!")],
@@ -24,6 +25,7 @@ pub const everyday = Script(
     option(:one, "for cards", go(:cards)),
     option(:two, "for accounts", go(:accounts)),
     option(:three, "for your local branch", go(:branch)),
+    option(:four, "for help with using a telephone", go(:telephone_help)),
     back(go(:main)),
   ],
   [aside(:verified, "And may we say, you sound just like yourself.")],
@@ -40,6 +42,12 @@ pub const cards = Script("Cards! Your flexible acquaintance.", [
 pub const accounts = Script("Accounts! It's your money, in a sense.", [
   option(:one, "to change your address", go(:office_closed))
     .but_if([:abroad], go(:ingrid, "Goodness knows what time it is there. Trying the night desk.")),
+  option(
+    :two,
+    "to query a fee",
+    go(:hold, "Fees are refunded only to customers who are leaving. But do hold!"),
+  ),
+  option(:four, "if we have spelled you wrong", go(:legacy, "Names are kept on the old computer.")),
   back(go(:everyday)),
 ])
 
@@ -58,6 +66,37 @@ pub const branch = Script(
   ],
   [aside(:heard_offer, "As an informed customer, you may knock.")],
 )
+
+pub const telephone_help = Script("We want everybody to be able to not get through.", [
+  option(:one, "if you can't hear this", go(:telephone_help, "We said: IF YOU CAN'T HEAR THIS.")),
+  option(:two, "if you are holding it upside down", go(:telephone_help, "!pleh ot yppaH")),
+  option(
+    :three,
+    "if you have a rotary telephone, with no buttons",
+    go(:main, "How vintage! We'll start again, and go round more slowly.", learns: [:rotary]),
+  ),
+  back(go(:everyday)),
+])
+
+pub const hold = Script("You are number four in the queue! (A pan pipe attempts Vivaldi.)", [
+  option(:one, "to keep holding", go(:still_on_hold)),
+  option(:two, "to have us call you back", go(:call_back)),
+  back(go(:main, "Your place in the queue has gone to a good home.")),
+])
+
+pub const still_on_hold = Script(
+  """
+    You are number six in the queue! (A choir sings: "Tarry and Linger, we're doing just fine. Our
+    main menu never will mention the nine.")
+    """,
+  [
+    option(:one, "to keep holding", go(:hold, "Two people ahead of you have given up!")),
+    option(:two, "to have us call you back", go(:call_back)),
+    back(go(:main, "Oh, and you were so nearly fifth.")),
+  ],
+)
+
+pub const call_back = Script("We'll ring you the moment that you're in the bath. Goodbye!")
 
 pub const doreen = Script("""
   "Branch, Doreen speaking. Mind the mop. You sat through the Platinum thing, did you? It

@@ -14,6 +14,7 @@ table color(department: Department) -> Color {
   :sales         => :yellow
   :security      => :red
   :international => :cyan
+  :legacy        => :green
 }
 
 pub fn of_department(department: Department) -> Style {
