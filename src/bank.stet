@@ -2,6 +2,7 @@
 import ./departments/delight
 import ./departments/international
 import ./departments/legacy
+import ./departments/legal
 import ./departments/sales
 import ./departments/security
 import ./places { Place }
@@ -19,10 +20,15 @@ table written_for(place: Place) -> Script {
   :hold            => delight.hold
   :still_on_hold   => delight.still_on_hold
   :call_back       => delight.call_back
+  :feelings        => delight.feelings
+  :whale           => delight.whale
+  :survey          => delight.survey
   :sales           => sales.lobby
   :offer           => sales.offer
   :are_you_sure    => sales.are_you_sure
   :platinum        => sales.platinum
+  :retention       => sales.retention
+  :gavin           => sales.gavin
   :security        => security.lobby
   :safety_tips     => security.safety_tips
   :password        => security.password
@@ -43,6 +49,8 @@ table written_for(place: Place) -> Script {
   :extension_eight => legacy.extension_eight
   :fax             => legacy.fax
   :stan            => legacy.stan
+  :legal           => legal.lobby
+  :preferences     => legal.preferences
 }
 
 const scripts: List<Script> = Place.all.map(place => written_for(place))

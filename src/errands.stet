@@ -11,6 +11,7 @@ pub table Errand | clerk: Place | title: Str {
   card           | :raj         | "Unblock your card"
   address        | :ingrid      | "Change your address"
   name           | :stan        | "Correct your name"
+  fee            | :gavin       | "Get a fee refunded"
 }
 
 pub Errand is Json
@@ -56,6 +57,10 @@ table story(errand: Errand) -> Str {
     Since 1987, your statements have been addressed to a Mr Do Not Use. It has begun to affect your
     confidence.
     """
+  :fee     => """
+    You have been charged £3 for not incurring any charges. It isn't the money. It is, a bit, the
+    money.
+    """
 }
 
 // What happens once the right clerk has answered.
@@ -72,5 +77,9 @@ table ending(errand: Errand) -> Str {
   :name    => """
     You spell it twice. There is a smell of correcting fluid, even over the phone. "Lovely. That'll
     go out in the next post, Mr Use."
+    """
+  :fee     => """
+    Gavin refunds the £3 before you finish the sentence. There is a £2.50 refund fee. You have
+    never felt so alive.
     """
 }

@@ -6,6 +6,7 @@ table solution(errand: Errand) -> Str {
   :card    => "31233312"
   :address => "4122321"
   :name    => "1439385"
+  :fee     => "522*63232"
 }
 
 test "each errand's solution reaches its clerk in par" {

@@ -6,6 +6,8 @@ pub type Fact =
   | suspect      // The caller has failed them.
   | abroad       // The caller has claimed to be abroad.
   | rotary       // The caller has claimed to have a rotary telephone.
+  | opted_out    // The caller has managed to refuse offers.
+  | upset        // The caller has admitted to being less than delighted.
 
 // A set of facts. It's a bit for each, since the search for par makes a great many of these.
 pub type Memory { bits: u32 }

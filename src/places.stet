@@ -7,6 +7,7 @@ pub table Department | title: Str         | refusal: Str {
   security           | "Security"         | "That is just what an impostor would press."
   international      | "International"    | "Pardon? Scusi? That number is foreign to us."
   legacy             | "Legacy Systems"   | "SYNTAX ERROR."
+  legal              | "Legal"            | "That key is without merit."
 }
 
 // A call ends when it reaches a clerk or a dead end.
@@ -24,10 +25,15 @@ pub table Place   | department: Department | kind: Kind | title: Str {
   hold            | :delight               | :menu      | "On hold"
   still_on_hold   | :delight               | :menu      | "Still on hold"
   call_back       | :delight               | :dead_end  | "We'll call you"
+  feelings        | :delight               | :menu      | "Your feelings"
+  whale           | :delight               | :menu      | "The Calm Space"
+  survey          | :delight               | :dead_end  | "Our survey"
   sales           | :sales                 | :menu      | "Exciting offers"
   offer           | :sales                 | :menu      | "The Platinum offer"
   are_you_sure    | :sales                 | :menu      | "Are you sure?"
   platinum        | :sales                 | :dead_end  | "Welcome to Platinum"
+  retention       | :sales                 | :menu      | "Retention"
+  gavin           | :sales                 | :clerk     | "Gavin"
   security        | :security              | :menu      | "Security"
   safety_tips     | :security              | :menu      | "Staying safe"
   password        | :security              | :menu      | "Question one"
@@ -48,4 +54,6 @@ pub table Place   | department: Department | kind: Kind | title: Str {
   extension_eight | :legacy                | :menu      | "EXTENSION 8_"
   fax             | :legacy                | :dead_end  | "FAX MACHINE"
   stan            | :legacy                | :clerk     | "Stan"
+  legal           | :legal                 | :menu      | "Legal"
+  preferences     | :legal                 | :menu      | "Marketing preferences"
 }

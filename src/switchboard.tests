@@ -50,3 +50,18 @@ test "going back in Legacy Systems wipes every department's notes" {
   expect dial(keypad.parse("143" + "21**" + "311**" + "412**" + "9*") else panic("not buttons"))
     == Line.answered()
 }
+
+test "only a caller who has opted out can get as far as Retention" {
+  expect reached("123") == :offer
+  expect reached("522*" + "123") == :retention
+}
+
+test "Retention answers a caller who's upset and hasn't heard the offer" {
+  expect reached("522*" + "632" + "32") == :gavin
+  expect reached("522*" + "123" + "2") == :feelings
+  expect reached("21**" + "522*" + "632" + "32") == :sales
+}
+
+test "going back from the whale withdraws a huff" {
+  expect reached("522*" + "63**" + "1232") == :feelings
+}

@@ -13,6 +13,9 @@ pub const main_menu = Script(
     option(:two, "for exciting offers", go(:sales)),
     option(:three, "for Security", go(:security)),
     option(:four, "for travel and foreign money", go(:international)),
+    option(:five, "for the small print", go(:legal)),
+    option(:six, "to tell us how we're doing", go(:feelings))
+      .but_if([:upset], go(:whale, "We remember how we're doing.")),
     unlisted(:nine, go(:legacy, "(A clunk, and a smell of warm dust.)")),
     back(go(:main, "There is nothing before the main menu.")),
   ],
@@ -39,17 +42,36 @@ pub const cards = Script("Cards! Your flexible acquaintance.", [
   back(go(:everyday)),
 ])
 
-pub const accounts = Script("Accounts! It's your money, in a sense.", [
-  option(:one, "to change your address", go(:office_closed))
-    .but_if([:abroad], go(:ingrid, "Goodness knows what time it is there. Trying the night desk.")),
-  option(
-    :two,
-    "to query a fee",
-    go(:hold, "Fees are refunded only to customers who are leaving. But do hold!"),
-  ),
-  option(:four, "if we have spelled you wrong", go(:legacy, "Names are kept on the old computer.")),
-  back(go(:everyday)),
-])
+pub const accounts = Script(
+  "Accounts! It's your money, in a sense.",
+  [
+    option(:one, "to change your address", go(:office_closed)).but_if(
+      [:abroad],
+      go(:ingrid, "Goodness knows what time it is there. Trying the night desk."),
+    ),
+    option(
+      :two,
+      "to query a fee",
+      go(:hold, "Fees are refunded only to customers who are leaving. But do hold!"),
+    ),
+    option(
+      :three,
+      "to close your account",
+      play_offer("Of course! But before you go, as Legal permits:"),
+    )
+      .but_if(
+        [:opted_out],
+        go(:retention, "We'd play you an offer, but somebody has been to Legal."),
+      ),
+    option(
+      :four,
+      "if we have spelled you wrong",
+      go(:legacy, "Names are kept on the old computer."),
+    ),
+    back(go(:everyday)),
+  ],
+  [aside(:upset, "(The whale has followed you here.)")],
+)
 
 pub const office_closed = Script("""
   You just missed us! Our office is closed at this time, which is any time in this country.
@@ -60,8 +82,16 @@ pub const branch = Script(
   "Great news! Your local branch is now a wine bar. We have kept a cupboard.",
   [
     option(:one, "for opening hours", go(:branch, "The cupboard opens outwards.")),
-    option(:two, "to speak to the cupboard", go(:doreen, "It's ringing. It's actually ringing."))
-      .but_without(:heard_offer, play_offer("Connecting you now! But first, and only once:")),
+    option(
+      :two,
+      "to speak to the cupboard",
+      play_offer("Connecting you now! But first, and only once:"),
+    )
+      .but_if([:heard_offer], go(:doreen, "It's ringing. It's actually ringing."))
+      .but_if(
+        [:opted_out],
+        go(:branch, "We must play you an offer first, and we mustn't. Oh dear!"),
+      ),
     back(go(:everyday)),
   ],
   [aside(:heard_offer, "As an informed customer, you may knock.")],
@@ -97,6 +127,26 @@ pub const still_on_hold = Script(
 )
 
 pub const call_back = Script("We'll ring you the moment that you're in the bath. Goodbye!")
+
+pub const feelings = Script("Your feedback matters! How delighted are you today?", [
+  option(:one, "for very", play_offer("Then you'll adore this.")),
+  option(:two, "for extremely", go(:survey)),
+  option(:three, "for other", go(:whale, "Uh-oh! Somebody's in a huff.", learns: [:upset])),
+  back(go(:main, "We'll put you down as thrilled.")),
+])
+
+pub const whale = Script(
+  "Welcome to the Calm Space. Breathe in. Hold. Your breath is important to us. (A whale begins.)",
+  [
+    option(:one, "if you feel better now", go(:main, "Huff withdrawn!", forgets: [:upset])),
+    option(:two, "if the whale is making it worse", go(:accounts, "Try looking at your money.")),
+    back(go(:feelings, "Stepping back is a sign of healing. Huff withdrawn!", forgets: [:upset])),
+  ],
+)
+
+pub const survey = Script("""
+  Five stars! As you have no problems whatsoever, we've freed up the line for somebody who does.
+  """)
 
 pub const doreen = Script("""
   "Branch, Doreen speaking. Mind the mop. You sat through the Platinum thing, did you? It

@@ -40,3 +40,23 @@ pub const platinum = Script("""
   Welcome to Platinum! Our Platinum customers never have to wait on the phone. To make sure of
   that, we are ending this call.
   """)
+
+pub const retention = Script(
+  "We're sorry to hear that you're leaving, and have locked the doors. What's this about?",
+  [
+    option(:one, "if you have found a better bank", go(:retention, "It's also us.")),
+    option(:two, "if you are leaving in a huff", go(:gavin, "(An alarm. Running feet.)"))
+      .but_if(
+        [:heard_offer],
+        go(:sales, "Nobody who has heard about Platinum could really mean that."),
+      )
+      .but_without(:upset, go(:feelings, "We have no huff on file for you. Please register one.")),
+    back(go(:accounts, "We knew you'd stay.")),
+  ],
+)
+
+pub const gavin = Script("""
+  "Retention, Gavin, please don't go. I've got a target. Look, I'll tell you anything. Security has
+  a side door into Legal. And never accept the terms while you're somebody: you come out as nobody.
+  Terms first, then be you. Is that enough? Do you want my sandwich?"
+  """)

@@ -15,6 +15,7 @@ table color(department: Department) -> Color {
   :security      => :red
   :international => :cyan
   :legacy        => :green
+  :legal         => :blue
 }
 
 pub fn of_department(department: Department) -> Style {
