@@ -51,6 +51,11 @@ table written_for(place: Place) -> Script {
   :stan            => legacy.stan
   :legal           => legal.lobby
   :preferences     => legal.preferences
+  :terms           => legal.terms
+  :more_terms      => legal.more_terms
+  :bereavement     => legal.bereavement
+  :estates         => legal.estates
+  :morwenna        => legal.morwenna
 }
 
 const scripts: List<Script> = Place.all.map(place => written_for(place))

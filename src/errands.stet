@@ -12,6 +12,7 @@ pub table Errand | clerk: Place | title: Str {
   address        | :ingrid      | "Change your address"
   name           | :stan        | "Correct your name"
   fee            | :gavin       | "Get a fee refunded"
+  alive          | :morwenna    | "Stop being dead"
 }
 
 pub Errand is Json
@@ -61,6 +62,10 @@ table story(errand: Errand) -> Str {
     You have been charged £3 for not incurring any charges. It isn't the money. It is, a bit, the
     money.
     """
+  :alive   => """
+    The bank has written to say how sorry it is that you have died, and to charge you for the
+    letter. You would like a second opinion.
+    """
 }
 
 // What happens once the right clerk has answered.
@@ -81,5 +86,9 @@ table ending(errand: Errand) -> Str {
   :fee     => """
     Gavin refunds the £3 before you finish the sentence. There is a £2.50 refund fee. You have
     never felt so alive.
+    """
+  :alive   => """
+    Morwenna asks you to breathe on the receiver, and ticks a box. "Welcome back. I'm afraid you
+    count as a new customer, so the rates are much better."
     """
 }

@@ -7,6 +7,7 @@ table solution(errand: Errand) -> Str {
   :address => "4122321"
   :name    => "1439385"
   :fee     => "522*63232"
+  :alive   => "5111*31234321"
 }
 
 test "each errand's solution reaches its clerk in par" {

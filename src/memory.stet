@@ -1,13 +1,15 @@
 // What the telephone system has quietly noted about the caller, during one call.
 
 pub type Fact =
-  | heard_offer  // The caller has heard about the Platinum card.
-  | verified     // The caller has passed Security's questions.
-  | suspect      // The caller has failed them.
-  | abroad       // The caller has claimed to be abroad.
-  | rotary       // The caller has claimed to have a rotary telephone.
-  | opted_out    // The caller has managed to refuse offers.
-  | upset        // The caller has admitted to being less than delighted.
+  | heard_offer     // The caller has heard about the Platinum card.
+  | verified        // The caller has passed Security's questions.
+  | suspect         // The caller has failed them.
+  | abroad          // The caller has claimed to be abroad.
+  | rotary          // The caller has claimed to have a rotary telephone.
+  | opted_out       // The caller has managed to refuse offers.
+  | upset           // The caller has admitted to being less than delighted.
+  | accepted_terms  // The caller has accepted the terms and conditions.
+  | deceased        // The caller has reported their own death.
 
 // A set of facts. It's a bit for each, since the search for par makes a great many of these.
 pub type Memory { bits: u32 }

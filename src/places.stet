@@ -56,4 +56,9 @@ pub table Place   | department: Department | kind: Kind | title: Str {
   stan            | :legacy                | :clerk     | "Stan"
   legal           | :legal                 | :menu      | "Legal"
   preferences     | :legal                 | :menu      | "Marketing preferences"
+  terms           | :legal                 | :menu      | "Terms and conditions"
+  more_terms      | :legal                 | :menu      | "Further conditions"
+  bereavement     | :legal                 | :menu      | "Bereavement"
+  estates         | :legal                 | :menu      | "The late customer"
+  morwenna        | :legal                 | :clerk     | "Morwenna"
 }

@@ -65,3 +65,16 @@ test "Retention answers a caller who's upset and hasn't heard the offer" {
 test "going back from the whale withdraws a huff" {
   expect reached("522*" + "63**" + "1232") == :feelings
 }
+
+const accept_terms = "5111*"
+
+test "an appeal needs the terms to be accepted, and then the caller to be verified" {
+  expect reached(accept_terms + "31234" + "321") == :morwenna
+  expect reached("31234" + "321") == :terms
+  expect reached("31234" + "111" + "321") == :estates
+}
+
+test "the dead can't be verified, and a suspect is kept from Legal" {
+  expect reached("5322" + "31") == :estates
+  expect reached("311**" + "5") == :security
+}

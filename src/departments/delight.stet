@@ -13,13 +13,16 @@ pub const main_menu = Script(
     option(:two, "for exciting offers", go(:sales)),
     option(:three, "for Security", go(:security)),
     option(:four, "for travel and foreign money", go(:international)),
-    option(:five, "for the small print", go(:legal)),
+    option(:five, "for the small print", go(:legal)).but_if(
+      [:suspect],
+      go(:security, "Suspects may not read the small print. It gives them ideas."),
+    ),
     option(:six, "to tell us how we're doing", go(:feelings))
       .but_if([:upset], go(:whale, "We remember how we're doing.")),
     unlisted(:nine, go(:legacy, "(A clunk, and a smell of warm dust.)")),
     back(go(:main, "There is nothing before the main menu.")),
   ],
-  [aside(:abroad, "Wish we were there!")],
+  [aside(:abroad, "Wish we were there!"), aside(:deceased, "We're so sorry for your loss of you.")],
 )
 
 pub const everyday = Script(

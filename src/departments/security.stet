@@ -10,7 +10,8 @@ pub const lobby = Script(
   "This is Security. Or is it? You did not check. That has been noted.",
   [
     option(:one, "to prove that you are you", go(:password, forgets: [:verified]))
-      .but_if([:suspect], go(:fraud, "We know exactly who you are.")),
+      .but_if([:suspect], go(:fraud, "We know exactly who you are."))
+      .but_if([:deceased], go(:estates, "You are not you. You are the late you.")),
     option(:two, "for tips on staying safe", go(:safety_tips)),
     back(go(:main, "This conversation did not happen.", forgets: [:verified])),
   ],
@@ -56,6 +57,11 @@ pub const cleared = Script(
     ),
     option(:two, "to be you again, to be on the safe side", go(:password, forgets: [:verified])),
     option(:three, "to insure your identity", play_offer("This way. Keep your badge on.")),
+    option(
+      :four,
+      "to hear your rights",
+      go(:legal, "This will not take long. Keep your badge on."),
+    ),
     back(sign_out("Who is this? How did you get this number?")),
   ],
 )
