@@ -29,6 +29,8 @@ table written_for(place: Place) -> Script {
   :platinum        => sales.platinum
   :retention       => sales.retention
   :gavin           => sales.gavin
+  :business        => sales.business
+  :boardroom       => sales.boardroom
   :security        => security.lobby
   :safety_tips     => security.safety_tips
   :password        => security.password
@@ -41,6 +43,9 @@ table written_for(place: Place) -> Script {
   :whereabouts     => international.whereabouts
   :overseas        => international.overseas
   :ingrid          => international.ingrid
+  :customs         => international.customs
+  :currency        => international.currency
+  :ottoline        => international.ottoline
   :legacy          => legacy.lobby
   :directory       => legacy.directory
   :notices         => legacy.notices

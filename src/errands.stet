@@ -13,6 +13,7 @@ pub table Errand | clerk: Place | title: Str {
   name           | :stan        | "Correct your name"
   fee            | :gavin       | "Get a fee refunded"
   alive          | :morwenna    | "Stop being dead"
+  florins        | :ottoline    | "Get your pounds back"
 }
 
 pub Errand is Json
@@ -66,6 +67,10 @@ table story(errand: Errand) -> Str {
     The bank has written to say how sorry it is that you have died, and to charge you for the
     letter. You would like a second opinion.
     """
+  :florins => """
+    Your savings have been converted into Ruritanian florins. Ruritania is fictional, which has
+    been bad for the rate.
+    """
 }
 
 // What happens once the right clerk has answered.
@@ -90,5 +95,9 @@ table ending(errand: Errand) -> Str {
   :alive   => """
     Morwenna asks you to breathe on the receiver, and ticks a box. "Welcome back. I'm afraid you
     count as a new customer, so the rates are much better."
+    """
+  :florins => """
+    Ottoline changes it all back, less commission, and lets you keep a coin with a goat on it. It
+    is now your best-performing asset.
     """
 }

@@ -8,6 +8,7 @@ table solution(errand: Errand) -> Str {
   :name    => "1439385"
   :fee     => "522*63232"
   :alive   => "5111*31234321"
+  :florins => "2313*123221"
 }
 
 test "each errand's solution reaches its clerk in par" {

@@ -10,6 +10,8 @@ pub type Fact =
   | upset           // The caller has admitted to being less than delighted.
   | accepted_terms  // The caller has accepted the terms and conditions.
   | deceased        // The caller has reported their own death.
+  | business        // The caller has claimed to be a business.
+  | came_home       // The caller has been abroad, and has got back through Customs.
 
 // A set of facts. It's a bit for each, since the search for par makes a great many of these.
 pub type Memory { bits: u32 }

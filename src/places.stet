@@ -34,6 +34,8 @@ pub table Place   | department: Department | kind: Kind | title: Str {
   platinum        | :sales                 | :dead_end  | "Welcome to Platinum"
   retention       | :sales                 | :menu      | "Retention"
   gavin           | :sales                 | :clerk     | "Gavin"
+  business        | :sales                 | :menu      | "Business banking"
+  boardroom       | :sales                 | :menu      | "The Boardroom"
   security        | :security              | :menu      | "Security"
   safety_tips     | :security              | :menu      | "Staying safe"
   password        | :security              | :menu      | "Question one"
@@ -46,6 +48,9 @@ pub table Place   | department: Department | kind: Kind | title: Str {
   whereabouts     | :international         | :menu      | "Your whereabouts"
   overseas        | :international         | :menu      | "Overseas callers"
   ingrid          | :international         | :clerk     | "Ingrid"
+  customs         | :international         | :menu      | "Customs"
+  currency        | :international         | :menu      | "Currency"
+  ottoline        | :international         | :clerk     | "Ottoline"
   legacy          | :legacy                | :menu      | "TELEBANK 2000"
   directory       | :legacy                | :menu      | "DIRECTORY"
   notices         | :legacy                | :menu      | "STAFF NOTICES"

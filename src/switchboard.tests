@@ -78,3 +78,13 @@ test "the dead can't be verified, and a suspect is kept from Legal" {
   expect reached("5322" + "31") == :estates
   expect reached("311**" + "5") == :security
 }
+
+test "only a business can come home, and only someone who has can change money" {
+  expect reached("421") == :currency
+  expect reached("412" + "32") == :overseas
+  expect reached("2313*" + "12" + "32" + "21") == :ottoline
+}
+
+test "a business is kept from International's front door" {
+  expect reached("2311" + "4") == :boardroom
+}

@@ -12,7 +12,8 @@ pub const main_menu = Script(
       .but_if([:abroad], go(:international, "Everyday? On a day like yours? We won't hear of it!")),
     option(:two, "for exciting offers", go(:sales)),
     option(:three, "for Security", go(:security)),
-    option(:four, "for travel and foreign money", go(:international)),
+    option(:four, "for travel and foreign money", go(:international))
+      .but_if([:business], go(:boardroom, "Businesses don't take holidays, silly!")),
     option(:five, "for the small print", go(:legal)).but_if(
       [:suspect],
       go(:security, "Suspects may not read the small print. It gives them ideas."),

@@ -9,6 +9,7 @@ pub const lobby = Script(
   [
     option(:one, "for today's offer", play_offer()),
     option(:two, "for yesterday's offer", go(:sales, "It was much better. You should have rung.")),
+    option(:three, "for business banking", go(:business)),
     back(go(:main, "You can leave Sales, but Sales never leaves you.")),
   ],
   [aside(:heard_offer, "Welcome back, warm lead.")],
@@ -40,6 +41,24 @@ pub const platinum = Script("""
   Welcome to Platinum! Our Platinum customers never have to wait on the phone. To make sure of
   that, we are ending this call.
   """)
+
+pub const business = Script("Are you a business? Many people are, and show no symptoms.", [
+  option(:one, "if you are a business", go(:boardroom, "We could tell from your voice.", learns: [
+    :business,
+  ])),
+  option(:two, "if you are just a person", go(:sales, "Don't be so hard on yourself.")),
+  back(go(:sales)),
+])
+
+pub const boardroom = Script(
+  "Welcome, Chief Executive. Your complimentary crate of branded stress balls now goes wherever you go.",
+  [
+    option(:one, "to touch base", go(:main, "Base touched.")),
+    option(:two, "to circle back", go(:boardroom, "Great meeting, everyone.")),
+    option(:three, "to go global", go(:currency)),
+    back(go(:sales, "Stepping down? You'll always be a business to us.")),
+  ],
+)
 
 pub const retention = Script(
   "We're sorry to hear that you're leaving, and have locked the doors. What's this about?",
