@@ -23,6 +23,8 @@ table written_for(place: Place) -> Script {
   :feelings        => delight.feelings
   :whale           => delight.whale
   :survey          => delight.survey
+  :hugh            => delight.hugh
+  :beryl           => delight.beryl
   :sales           => sales.lobby
   :offer           => sales.offer
   :are_you_sure    => sales.are_you_sure

@@ -36,3 +36,9 @@ test "a dead end is over, but isn't a success" {
   call = call_after("211")
   expect call.is_over() and not call.is_success()
 }
+
+test "Hugh says which departments have a claim" {
+  expect call_after("0").heard().asides == []
+  expect call_after("143" + "2311" + "0").heard().asides
+    == ["Sales has a claim on your business.", "Legacy Systems has a claim on your telephone."]
+}

@@ -14,6 +14,7 @@ pub table Errand | clerk: Place | title: Str {
   fee            | :gavin       | "Get a fee refunded"
   alive          | :morwenna    | "Stop being dead"
   florins        | :ottoline    | "Get your pounds back"
+  complaint      | :beryl       | "Complain about the menus"
 }
 
 pub Errand is Json
@@ -47,29 +48,32 @@ pub fn Pars.of_errand(self, errand: Errand) -> Size {
 pub fn Errand.story(self) -> Text { paragraph(story(self)) }
 
 table story(errand: Errand) -> Str {
-  :pen     => "You left your local branch with its pen, and its chain, and some of the counter."
-  :card    => """
+  :pen       => "You left your local branch with its pen, and its chain, and some of the counter."
+  :card      => """
     Your card was blocked for unusual activity. You had bought a vegetable.
     """
-  :address => """
+  :address   => """
     You have moved next door. The bank still writes to your old house, whose new owner has started
     replying.
     """
-  :name    => """
+  :name      => """
     Since 1987, your statements have been addressed to a Mr Do Not Use. It has begun to affect your
     confidence.
     """
-  :fee     => """
+  :fee       => """
     You have been charged £3 for not incurring any charges. It isn't the money. It is, a bit, the
     money.
     """
-  :alive   => """
+  :alive     => """
     The bank has written to say how sorry it is that you have died, and to charge you for the
     letter. You would like a second opinion.
     """
-  :florins => """
+  :florins   => """
     Your savings have been converted into Ruritanian florins. Ruritania is fictional, which has
     been bad for the rate.
+    """
+  :complaint => """
+    Somebody is responsible for all this. You are going to press 0, and you are going to mean it.
     """
 }
 
@@ -77,27 +81,31 @@ table story(errand: Errand) -> Str {
 pub fn Errand.ending(self) -> Text { paragraph(ending(self)) }
 
 table ending(errand: Errand) -> Str {
-  :pen     => "You mention the pen. \"Oh, keep it, love. It's never worked.\" It takes four seconds."
-  :card    => """
+  :pen       => "You mention the pen. \"Oh, keep it, love. It's never worked.\" It takes four seconds."
+  :card      => """
     "A leek, was it? Yes, that would do it." Raj presses one key. Somewhere, a till beeps.
     """
-  :address => """
+  :address   => """
     Ingrid changes a 14 to a 16. "There. We'll send confirmation to your old address."
     """
-  :name    => """
+  :name      => """
     You spell it twice. There is a smell of correcting fluid, even over the phone. "Lovely. That'll
     go out in the next post, Mr Use."
     """
-  :fee     => """
+  :fee       => """
     Gavin refunds the £3 before you finish the sentence. There is a £2.50 refund fee. You have
     never felt so alive.
     """
-  :alive   => """
+  :alive     => """
     Morwenna asks you to breathe on the receiver, and ticks a box. "Welcome back. I'm afraid you
     count as a new customer, so the rates are much better."
     """
-  :florins => """
+  :florins   => """
     Ottoline changes it all back, less commission, and lets you keep a coin with a goat on it. It
     is now your best-performing asset.
+    """
+  :complaint => """
+    You have the whole complaint written out. You ask how her day has been instead. There is a long
+    pause. "Do you know," says Beryl, "that isn't one of the options." You talk for an hour.
     """
 }

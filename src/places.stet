@@ -28,6 +28,8 @@ pub table Place   | department: Department | kind: Kind | title: Str {
   feelings        | :delight               | :menu      | "Your feelings"
   whale           | :delight               | :menu      | "The Calm Space"
   survey          | :delight               | :dead_end  | "Our survey"
+  hugh            | :delight               | :menu      | "Hugh"
+  beryl           | :delight               | :clerk     | "Beryl"
   sales           | :sales                 | :menu      | "Exciting offers"
   offer           | :sales                 | :menu      | "The Platinum offer"
   are_you_sure    | :sales                 | :menu      | "Are you sure?"

@@ -88,3 +88,12 @@ test "only a business can come home, and only someone who has can change money" 
 test "a business is kept from International's front door" {
   expect reached("2311" + "4") == :boardroom
 }
+
+// Each part earns a claim and ends at the main menu.
+const six_claims: List<Text> = ["143", "412**", "2311", "311**", "0322", "632**"]
+
+test "zero reaches Beryl only when all six departments have a claim" {
+  expect reached(six_claims.join("") + "0") == :beryl
+  left_out = each(0..six_claims.size)
+  expect reached((six_claims[..left_out] + six_claims[left_out + 1..]).join("") + "0") == :hugh
+}

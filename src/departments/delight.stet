@@ -1,6 +1,10 @@
 // Customer Delight answers the phone, and is thrilled about it.
+import ../memory { Fact }
 import ../script { Script, aside, back, go, option, unlisted }
 import ./sales { play_offer }
+
+// What gives each of the six departments a claim on a call.
+const one_claim_each: List<Fact> = [:upset, :business, :suspect, :abroad, :deceased, :rotary]
 
 pub const main_menu = Script(
   """
@@ -21,6 +25,10 @@ pub const main_menu = Script(
     option(:six, "to tell us how we're doing", go(:feelings))
       .but_if([:upset], go(:whale, "We remember how we're doing.")),
     unlisted(:nine, go(:legacy, "(A clunk, and a smell of warm dust.)")),
+    option(:zero, "to speak to a human being", go(:hugh)).but_if(
+      one_claim_each,
+      go(:beryl, "Your call belongs to... to... it's not my... oh, for heaven's sake. Hang on."),
+    ),
     back(go(:main, "There is nothing before the main menu.")),
   ],
   [aside(:abroad, "Wish we were there!"), aside(:deceased, "We're so sorry for your loss of you.")],
@@ -156,4 +164,40 @@ pub const doreen = Script("""
   "Branch, Doreen speaking. Mind the mop. You sat through the Platinum thing, did you? It
   remembers, you know, right up until you hang up. It remembers all sorts. Tell it you're abroad
   and it's a different bank altogether."
+  """)
+
+pub const hugh = Script(
+  """
+    Hi! I'm Hugh, a Human Being (TM). In a few words, tell me why you're calling. (You do.) Great!
+    I nearly heard that.
+    """,
+  [
+    option(
+      :one,
+      "if you said \"change of a dress\"",
+      go(:accounts, "I love dresses, with my body!"),
+    ),
+    option(:two, "if you said \"mortgage my horse\"", go(:business, "That sounds commercial!")),
+    option(:three, "if you said \"I'm in the dead\"", go(:bereavement, "Awesome!")),
+    option(
+      :four,
+      "if you said something much shorter",
+      go(:hold, "I don't know how to do that to myself."),
+    ),
+    back(go(:main, "I'll miss you, CUSTOMER_NAME.")),
+  ],
+  [
+    aside(:upset, "Customer Delight has a claim on your huff."),
+    aside(:business, "Sales has a claim on your business."),
+    aside(:suspect, "Security has a claim on your fingerprints."),
+    aside(:abroad, "International has a claim on your passport."),
+    aside(:deceased, "Legal has a claim on your remains."),
+    aside(:rotary, "Legacy Systems has a claim on your telephone."),
+  ],
+)
+
+pub const beryl = Script("""
+  It is the voice of the menus, but with its shoes off. "Hello? This is Beryl. It says here that
+  you're a dead company, abroad, wanted for fraud, on a rotary phone, in a huff. Thirty-eight years
+  I've been reading these out, and nobody has ever been put through. Are you all right, dear?"
   """)

@@ -71,7 +71,12 @@ pub const fraud = Script(
     Welcome to the Fraud Helpline, the dedicated service for people committing fraud. Your crime is
     important to us.
     """,
-  [option(:one, "to confess", go(:confession)), back(go(:security, "Act natural."))],
+  [
+    option(:one, "to confess", go(:confession)),
+    option(:two, "to protest your innocence", go(:whale, "You sound upset.", learns: [:upset])),
+    option(:three, "to flee the country", go(:overseas, "Mind how you go.", learns: [:abroad])),
+    back(go(:security, "Act natural.")),
+  ],
 )
 
 pub const confession = Script("""
