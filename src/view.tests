@@ -1,6 +1,8 @@
 // A Session runs the view with no terminal.
 import extra/tui { Frame }
+import ./errands { Errand }
 import ./game { Game }
+import ./tour
 
 fn frame_after(keys: Str, size: (Int, Int) = (80, 24)) -> Frame {
   var app = App.new(Game.new()), session = ui.Session.new(size)
@@ -120,4 +122,40 @@ test "an option that isn't read out appears in the notebook only once it's been 
   expect not screen_after("\rn").contains("not read out")
   expect not screen_after("\r9*").contains("TELEBANK")
   expect screen_after("\r9*n").contains("9 (not read out)")
+}
+
+fn squeezed(text: Str) -> Text { text.replace("│", "").words().list().join("") }
+
+test "all that's ever said fits on an 80 by 24 screen, beside the notes of a full notebook" {
+  set_time_limit(120s)
+  everything = tour.everything_heard()
+  var app = App.new(Game.new())
+  for _ in 0..2 {
+    for heard, route in everything {
+      place = heard.recording.place
+      app.errand = Errand.all.first_where(errand => errand.clerk == place) else :pen
+      app.ring()
+      for button in route { app.game.press(button) }
+
+      var session = ui.Session.new((80, 24))
+      frame = session.render((edit provider) => with ui.View = edit provider { show(edit app) })
+      screen = squeezed(frame.text())
+      var said: List<Text> = heard.asides + [heard.recording.speech, heard.step?.remark else ""]
+      for prompt in heard.recording.prompts { said.push(prompt.label) }
+      if place.kind is :clerk { said += [app.errand.ending(), "You reached a human being"] }
+      for text in said { expect screen.contains(squeezed(text)) }
+    }
+  }
+}
+
+test "no keys crash it, on a screen of any size" (choices: List<u8>, columns: u8, rows: u8) {
+  var app = App.new(Game.new()), session = ui.Session.new((columns % 100, rows % 30))
+  for choice in choices.first_items(100) {
+    _ = session.render((edit provider) => with ui.View = edit provider { show(edit app) })
+    events = session.active_events().filter(event => event is not :key(:char('q'), _))
+    session.send_event(events[choice % events.size])
+  }
+
+  frame = session.render((edit provider) => with ui.View = edit provider { show(edit app) })
+  expect frame.rows == rows % 30
 }
