@@ -2,6 +2,7 @@
 import ./call { Call }
 import ./errands { Errand, Pars }
 import ./game { Game }
+import ./hints
 
 pub type Screen = errands | call
 
@@ -14,6 +15,7 @@ pub data App {
   errand: Errand,
   screen: Screen = :errands,
   reading: Reading? = none,
+  hints_shown: Size = 0,  // The neighbour is out of sight while this is 0.
   warning: Text? = none,
 }
 
@@ -52,3 +54,5 @@ pub fn App.open_notebook(edit self) {
 
   @reading = reading
 }
+
+pub fn App.has_more_hints(self) -> Bool { @hints_shown < hints.about(@errand).size }

@@ -124,6 +124,18 @@ test "an option that isn't read out appears in the notebook only once it's been 
   expect screen_after("\r9*n").contains("9 (not read out)")
 }
 
+test "hints come one at a time, and are about the chosen errand" {
+  expect screen_after("h").contains("Try the branch")
+    and not screen_after("h").contains("volunteer")
+  expect screen_after("hhhhh").contains("volunteer")
+  expect screen_after("{down}\rh").contains("Security's tips")
+}
+
+test "asking for a hint leaves the call and the notebook alone" {
+  expect screen_after("\r1h3\x1b") == screen_after("\r1")
+  expect screen_after("\rhh\x1bnvolunteer").contains("You haven't heard")
+}
+
 fn squeezed(text: Str) -> Text { text.replace("│", "").words().list().join("") }
 
 test "all that's ever said fits on an 80 by 24 screen, beside the notes of a full notebook" {
