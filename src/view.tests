@@ -23,6 +23,15 @@ test "the first screen lists the errands with their pars" {
   expect row_with(screen_after(""), "Return a pen") == "Return a pen 0 5"
 }
 
+test "a short screen has the errands in place of the banner" {
+  screen = screen_after("", (60, 14))
+  expect screen.contains("Correct your name") and not screen.contains("R E A C H")
+}
+
+test "the errands that are done are counted" {
+  expect screen_after("\r21332\r\r31233312\r").contains("2 of 8 done")
+}
+
 test "Enter rings the bank, and digits move through its menus" {
   expect screen_after("\r").contains("Customer Delight: Main menu")
   expect row_with(screen_after("\r13"), "par 5") == "Dialled 13 2 keys, par 5"

@@ -19,14 +19,30 @@ const columns = [
   ui.TableColumn { title: "", width: :fixed(9) },
 ]
 
+// On a screen with fewer rows than this, the banner would crowd out the errands.
+const rows_for_banner = 20
+
 pub fn show(edit app: App) {
-  ui.column(
-    padding: (0, 1),
-    () => for row, line in banner {
-      ui.label(line, style: if row == 0 { styles.strong } else { styles.plain })
-    },
-  )
-  ui.panel("Things to do", padding: (1, 0), () => {
+  ui.with_size((_, rows) => {
+    if rows >= rows_for_banner {
+      ui.column(
+        padding: (0, 1),
+        () => for row, line in banner {
+          ui.label(line, style: if row == 0 { styles.strong } else { styles.plain })
+        },
+      )
+    }
+
+    errand_list(edit app)
+    ui.column(height: :fixed(3), padding: (2, 0), () => ui.text(app.errand.story()))
+  })
+
+  if ui.is_pressed(:enter, help: "ring the bank") { app.ring() }
+}
+
+fn errand_list(edit app: App) {
+  done = Errand.all.count(errand => app.game.best(errand) is not none)
+  ui.panel("Things to do: {done} of {Errand.all.size} done", padding: (1, 0), () => {
     selected = ui.table_list(
       "errands",
       columns,
@@ -36,9 +52,6 @@ pub fn show(edit app: App) {
     )
     app.errand = Errand.all[selected]
   })
-
-  ui.column(height: :fixed(4), padding: (2, 0), () => ui.text(app.errand.story()))
-  if ui.is_pressed(:enter, help: "ring the bank") { app.ring() }
 }
 
 fn cell(app: App, errand: Errand, column: Size) {
