@@ -17,8 +17,8 @@ fn found(game: Game, query: Str) -> List<Place> {
 
 test "the notebook is empty before the first call" { expect found(Game.new(), "") == [] }
 
-test "the notebook keeps the menus of every call, in the order of discovery" {
-  expect found(game_after(["2", "13"]), "") == [:main, :sales, :everyday, :branch]
+test "the notebook keeps the menus of every call, by department and then as they were found" {
+  expect found(game_after(["2", "13", "11"]), "") == [:main, :everyday, :branch, :cards, :sales]
 }
 
 test "a button that has led to two places shows both, each with its shortest known route" {

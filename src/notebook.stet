@@ -59,7 +59,7 @@ pub data Page {
   outcomes: List<Outcome> = [],
 }
 
-// Returns a page for each place that's been heard, in the order of their discovery.
+// Returns a page for each place that's been heard, by department and then in order of discovery.
 pub fn Notebook.pages(self) -> List<Page> {
   // A place's recording is always written down before anything else about it.
   var pages = Map<Place, Page>()
@@ -78,7 +78,7 @@ pub fn Notebook.pages(self) -> List<Page> {
     }
   }
 
-  pages.values()
+  pages.values().sorted_by(page => Int(page.recording.place.department))
 }
 
 // Returns each place that this button has been known to lead to from here.
