@@ -1,0 +1,53 @@
+#!/usr/bin/env python3
+"""Starts the built game on far more calls than anyone will make, and times it."""
+import fcntl, json, os, pty, random, select, struct, subprocess, termios, time
+
+CALLS = 20_000
+FILE = "state/reach-a-human-being/calls.json"
+
+rng = random.Random(1)
+calls = [
+    {"errand": "pen", "dialled": "".join(rng.choices("1112223334567890**", k=30))}
+    for _ in range(CALLS)
+]
+calls.append({"errand": "pen", "dialled": "*" * 100_000})
+os.makedirs(os.path.dirname(FILE))
+with open(FILE, "w") as file:
+    json.dump({"edition": 1, "calls": calls}, file)
+
+terminal, its_end = pty.openpty()
+fcntl.ioctl(terminal, termios.TIOCSWINSZ, struct.pack("HHHH", 24, 80, 0, 0))
+game = subprocess.Popen(
+    [os.environ["PROGRAM"]],
+    stdin=its_end,
+    stdout=its_end,
+    env={**os.environ, "XDG_STATE_HOME": os.path.abspath("state"), "TERM": "xterm"},
+    start_new_session=True,
+    preexec_fn=lambda: fcntl.ioctl(0, termios.TIOCSCTTY, 0),
+)
+
+
+def press(keys, expected):
+    started, output = time.monotonic(), b""
+    os.write(terminal, keys)
+    while expected not in output:
+        assert select.select([terminal], [], [], 30)[0], f"it never showed {expected}"
+        output += os.read(terminal, 65536)
+    print(f"{keys} took {time.monotonic() - started:.3f} s")
+
+
+try:
+    press(b"", b"Things")
+    press(b"\r", b"eventually")
+    press(b"2", b"specially")
+    press(b"n", b"Notebook")
+    press(b"trolley", b"Imagine")
+    press(b"\x1b", b"Dialled")
+    press(b"q", b"\x1b[?1049l")
+    assert game.wait(30) == 0
+finally:
+    game.kill()
+
+with open(FILE) as file:
+    saved = json.load(file)["calls"]
+assert len(saved) == len(calls) + 1 and saved[-1]["dialled"] == "2"
