@@ -35,6 +35,9 @@ pub fn Game.new() -> Game { Game {} }
 
 // Hangs up on any call in progress, and rings the bank again.
 pub fn Game.ring(edit self, errand: Errand) {
+  claim @calls.size == (old @calls).size + 1 and @calls[..@calls.size - 1] == old @calls
+  claim @calls.last() is some(latest) and latest.errand == errand and latest.buttons.is_empty()
+
   call = Call.new(errand)
   @notebook.write(call.heard(), call.buttons)
   @calls.push(call)
@@ -42,6 +45,13 @@ pub fn Game.ring(edit self, errand: Errand) {
 
 pub fn Game.press(edit self, button: Button) {
   require not @calls.is_empty()
+
+  // The latest call gains just this button, unless it's over, and no other call changes.
+  spec last = (old @calls).size - 1
+  spec was = (old @calls)[last]
+  claim @calls.size == last + 1 and @calls[..last] == (old @calls)[..last]
+  claim @calls[last].errand == was.errand
+  claim @calls[last].buttons == if was.is_over() { was.buttons } else { was.buttons + [button] }
 
   edit call = @calls[@calls.size - 1]
   call.press(button)
