@@ -46,6 +46,8 @@ fn shortest_routes() -> Routes {
 
     var improved = Set<Line>()
     for current in waiting {
+      // The routes stay true, and each line is either explored or due to be, in this round or the
+      // next.
       invariant all_lead_there(routes) and has_within(routes, Line.answered(), 0)
       invariant every line in waiting { routes.has(line) }
       invariant every line in improved { routes.has(line) }
@@ -79,9 +81,6 @@ fn explore(from: Line, edit routes: Routes, edit improved: Set<Line>) {
       has_within(routes, from.after(done), start.size + 1)
     }
 
-    invariant every line, route in old routes { has_within(routes, line, route.size) }
-    invariant every line, route in routes { improved.has(line) or (old routes).get(line) == route }
-    invariant every line in old improved { improved.has(line) }
     invariant every line in improved { routes.has(line) or (old improved).has(line) }
 
     next = from.after(button)
@@ -107,7 +106,6 @@ pub fn fewest_buttons() -> Map<Place, Size> {
   routes = shortest_routes()
   var fewest = Map<Place, Size>()
   for line, route in routes {
-    invariant every place, count in fewest { is_reached_in(place, count) }
     invariant every seen, its_route in routes {
       _rest.has(seen) or (fewest.get(seen.place) is some(count) and count <= its_route.size)
     }
