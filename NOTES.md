@@ -16,3 +16,20 @@
 4. The notebook shows only what I've actually heard.
 5. Whatever I've heard is in the notebook, and stays there across calls and after I quit.
 6. An errand is done only when I've reached the one clerk who can help with it.
+
+## Other rules
+
+- A score is the number of keys in one successful call. Going back counts, and so does a key that
+  isn't an option. Other calls, the notebook and hints cost nothing.
+- The errands can be done in any order, and again. A call counts only for the errand that it was
+  made about, so reaching another errand's clerk ends the call and scores nothing.
+- Some options aren't read out. Each has a clue somewhere else, and the notebook lists one only once
+  it's been tried.
+- Of the routes after which a note has been heard, the notebook gives the shortest.
+- A search finds the pages that have all of its words, in any order or case, even inside a word.
+- Hints and the errands' own stories aren't in the notebook.
+- Quitting hangs up. What was heard on that call is kept.
+- A call is saved within about a quarter of a second of each key. If that fails, play goes on with a
+  warning, and quitting with it still unsaved exits with 1.
+- A second copy of the game on the same notebook is refused.
+- A saved file that's damaged, or from another edition of the menus, is refused and left alone.
