@@ -6,6 +6,9 @@
   out of several, all at the same bank. So one notebook serves them all.
 - It doesn't say whether the bank changes from one game to the next. It doesn't: the menus are
   written by hand, so that each secret has a clue.
+- It doesn't say what a new edition does to an old notebook. Only the keys are saved, so an old save
+  is refused once a menu is rewired or says something new. That keeps rule 4 at the cost of rule 5.
+  A correction that tells the player nothing new, such as a typo, needn't be a new edition.
 
 ## Rules that must always hold
 

@@ -4,8 +4,9 @@ import ./errands { Errand }
 import ./game { Game }
 import ./keypad
 
-// Raise this when a released menu is rewired. Old calls would otherwise be replayed through the new
-// wiring, and would fill the notebook with things that the player has never heard.
+// Raise this when a released menu is rewired, or says something new. Old calls would otherwise be
+// replayed through the new menus, and would fill the notebook with things that the player has never
+// heard. A test in saving.tests fails until it's raised.
 const edition = 1
 
 data SavedCall { errand: Errand, dialled: Text }

@@ -1,4 +1,9 @@
+import codec
+import sha256
 import ./keypad { Button }
+import ./places { Place }
+import ./switchboard { Heard, Line, Recording }
+import ./tour
 
 test "a game reads back with the same calls, scores and notebook" (
   calls: List<(Errand, List<Button>)>,
@@ -22,4 +27,54 @@ test "anything else is refused" {
   expect decode(`{"edition":1,"calls":[{"errand":"pen","dialled":"2x"}]}`) fails :damaged
   expect decode(`{"edition":1,"calls":[{"errand":"rob","dialled":"2"}]}`) fails :damaged
   expect decode(`{"edition":2,"calls":[]}`) fails :other_edition
+}
+
+// Digests of the bank as each edition released it, starting with edition 1.
+data Release { wiring: Text, wording: Text }
+
+const releases = [Release { wiring: "b364ea9cf595cfd9", wording: "9817e0dac4eef320" }]
+
+// Goes through all that any sequence of buttons can lead to. Things are numbered in the order in
+// which they're first reached, so renaming a place or a fact in the source changes neither digest.
+fn this_release() -> Release {
+  var lines = Map<Line, Size>(), places = Map<Place, Size>(), replies = Map<Heard, Size>()
+  for line, _ in tour.every_line() {
+    _ = lines.get_or_insert(line, lines.size)
+    _ = places.get_or_insert(line.place, places.size)
+  }
+
+  var wiring = ""
+  replies[switchboard.greeting()] = 0
+  for line, _ in lines {
+    wiring.add("\n{places[line.place]}")
+    if line.is_over() { continue }
+    for button in Button.all {
+      reply = replies.get_or_insert(line.reply_to(button), replies.size)
+      wiring.add(" {button.symbol}:{lines[line.after(button)]}:{reply}")
+    }
+  }
+
+  var wording = ""
+  for heard, _ in replies {
+    Recording { place, speech, prompts } = heard.recording
+    wiring.add("\n{prompts.map(prompt => prompt.button.symbol)} {heard.asides.size}")
+    wording.add("\n{place.department.title}: {place.title}: {heard.step?.remark else ""}")
+    wording.add(" {speech} {heard.asides} {prompts.map(prompt => prompt.label)}")
+  }
+
+  for errand in Errand.all.sorted_by(errand => errand.name) {
+    wiring.add("\n{errand.name} {places[errand.clerk]}")
+  }
+
+  Release { wiring: digest(wiring), wording: digest(wording) }
+}
+
+fn digest(text: Str) -> Text { codec.hex(sha256.sha256(text)[..8]) }
+
+// If this fails, raise `edition` and add a Release. Never change the wiring of an old one. Change
+// its wording only for a correction that tells the player nothing new, such as a typo.
+test "an old save replays just as it was played, unless `edition` has been raised" {
+  set_time_limit(120s)
+  expect releases.size == edition
+  expect this_release() == releases[edition - 1]
 }

@@ -4,21 +4,32 @@ import ./keypad { Button }
 import ./places { Place }
 import ./switchboard { Heard, Line }
 
+// Returns each line that a call can get to, nearest first, with the fewest buttons that lead to it.
+pub fn every_line() -> Map<Line, List<Button>> {
+  var lines = Map<Line, List<Button>>(), waiting = Deque<Line>()
+  lines[Line.answered()] = []
+  waiting.push_back(Line.answered())
+  while waiting.pop_front() is some(line) {
+    for button in Button.all {
+      next = line.after(button)
+      if not lines.has(next) {
+        lines[next] = lines[line] + [button]
+        waiting.push_back(next)
+      }
+    }
+  }
+
+  lines
+}
+
 // Returns each different thing that can be heard, with some buttons that lead to it.
 pub fn everything_heard() -> Map<Heard, List<Button>> {
-  var heard = Map<Heard, List<Button>>(), seen = Set.of([Line.answered()])
-  var waiting = Deque<(Line, List<Button>)>()
+  var heard = Map<Heard, List<Button>>()
   heard[switchboard.greeting()] = []
-  waiting.push_back((Line.answered(), []))
-  while waiting.pop_front() is some((line, route)) {
+  for line, route in every_line() {
     if line.is_over() { continue }
     for button in Button.all {
       _ = heard.get_or_insert_by(line.reply_to(button), () => route + [button])
-      next = line.after(button)
-      if not seen.has(next) {
-        seen.add(next)
-        waiting.push_back((next, route + [button]))
-      }
     }
   }
 
