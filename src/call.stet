@@ -14,6 +14,8 @@ pub type Call {
   // Where a call has got to depends on its buttons and nothing else.
   claim @line == destination(@buttons)
   claim if @buttons.size > 0 { @previous == destination(@buttons[..@buttons.size - 1]) }
+  // No button is counted once a clerk has answered or the line has gone dead.
+  claim every count in 0..@buttons.size { destination(@buttons[..count]).place.kind == :menu }
 
 pub fn Call.new(errand: Errand) -> Call { Call { errand } }
 
@@ -23,7 +25,11 @@ pub fn Call.place(self) -> Place {
   @line.place
 }
 
-pub fn Call.is_over(self) -> Bool { @line.is_over() }
+pub fn Call.is_over(self) -> Bool {
+  claim result == (destination(@buttons).place.kind != :menu)
+
+  @line.is_over()
+}
 
 pub fn Call.is_success(self) -> Bool {
   claim result == (destination(@buttons).place == @errand.clerk)

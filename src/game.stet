@@ -1,6 +1,6 @@
 // All the calls that the player has made, and the notebook that they've filled.
 import ./call { Call }
-import ./errands { Errand }
+import ./errands { Errand, Pars }
 import ./keypad { Button }
 import ./notebook { Finding, Notebook, is_part_of }
 import ./switchboard { heard_after }
@@ -67,8 +67,19 @@ pub fn Game.best(self, errand: Errand) -> Size? {
     }
   }
 
+  claim every call in @calls {
+    if call.errand == errand and call.is_success() {
+      result is some(score) and score <= call.buttons.size
+    }
+  }
+
   successes = @calls.filter(call => call.errand == errand and call.is_success())
   successes.map(call => call.buttons.size).min()
+}
+
+// Nobody is ever shown a score that beats par.
+pub proof fn no_score_is_under_par(game: Game, pars: Pars, errand: Errand) {
+  claim if game.best(errand) is some(score) { pars.of_errand(errand) <= score }
 }
 
 pub fn Game.calls_about(self, errand: Errand) -> Size {
