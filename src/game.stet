@@ -3,7 +3,7 @@ import ./call { Call }
 import ./errands { Errand, Pars }
 import ./keypad { Button }
 import ./notebook { Finding, Notebook, is_part_of }
-import ./switchboard { heard_after }
+import ./switchboard { destination, heard_after, is_added, is_as_written, is_step_from }
 
 // Only the last call can still be on the line.
 pub type Game {
@@ -28,6 +28,22 @@ spec fn is_written_up(book: Notebook, buttons: [Button]) -> Bool {
     every finding: Finding {
       if is_part_of(finding, heard_after(buttons[..count])) { book.notes.has(finding) }
     }
+  }
+}
+
+// The notebook gives nothing away. This goes by the scripts and by where the keys lead, so it holds
+// whatever `heard_after` says.
+pub proof fn notes_give_nothing_away(game: Game, finding: Finding, route: [Button]) {
+  require game.notebook.notes.get(finding) == route
+
+  spec line = destination(route)
+  claim was_dialled(game.calls, route)
+  claim match finding {
+    :recording(recording) => recording.place == line.place and is_as_written(recording)
+    :aside(place, text) => place == line.place and is_added(line, text)
+    :outcome(step, to) => to == line.place
+      and route.last() is some(button)
+      and is_step_from(destination(route[..route.size - 1]), button, step)
   }
 }
 

@@ -18,11 +18,19 @@ pub type Memory { bits: u32 }
 
 fn bit(fact: Fact) -> u32 { u32(1) << Int(fact) }
 
-pub fn Memory.blank() -> Memory { Memory { bits: 0 } }
+pub fn Memory.blank() -> Memory {
+  claim every fact: Fact { not result.has(fact) }
+
+  Memory { bits: 0 }
+}
 
 pub fn Memory.has(self, fact: Fact) -> Bool { (@bits & bit(fact)) != 0 }
 
 pub fn Memory.changed(self, learns: [Fact], forgets: [Fact]) -> Memory {
+  claim every fact: Fact {
+    result.has(fact) == (learns.has(fact) or (@has(fact) and not forgets.has(fact)))
+  }
+
   var bits = @bits
   for fact in forgets { bits &= ~bit(fact) }
   for fact in learns { bits |= bit(fact) }

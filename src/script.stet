@@ -30,6 +30,11 @@ pub fn Script.new(speech: Str, options: [Option] = [], asides: [Aside] = []) -> 
 }
 
 pub fn Script.option_for(self, button: Button) -> read Option? {
+  claim match result {
+    some(option) => option.button == button and @options.has(option)
+    none => every option in @options { option.button != button }
+  }
+
   @options.first_where(option => option.button == button)
 }
 
@@ -67,7 +72,23 @@ fn Condition.holds(self, memory: Memory) -> Bool {
   }
 }
 
+spec fn applies(diversion: Diversion, memory: Memory) -> Bool {
+  match diversion.condition {
+    :knows_all(facts) => every fact in facts { memory.has(fact) }
+    :lacks(fact) => not memory.has(fact)
+  }
+}
+
+// The transfer that the script gives this caller: the first diversion that applies, if any does.
+pub spec fn scripted_transfer(option: Option, memory: Memory) -> Transfer {
+  at = option.diversions.find_where(diversion => applies(diversion, memory))
+    else return option.usual
+  option.diversions[at].transfer
+}
+
 pub fn Option.transfer(self, memory: Memory) -> read Transfer {
+  claim result == scripted_transfer(self, memory)
+
   for diversion in @diversions {
     if diversion.condition.holds(memory) { return diversion.transfer }
   }

@@ -1,18 +1,38 @@
 // Routes a call. Nothing here depends on the errand, the time or any earlier call.
 import ./bank
 import ./keypad { Button }
-import ./memory { Memory }
+import ./memory { Fact, Memory }
 import ./places { Place }
+import ./script { Transfer, scripted_transfer }
 
 // All there is to know about a call in progress.
 pub type Line { pub readonly place: Place, memory: Memory }
 
-pub fn Line.answered() -> Line { Line { place: :main, memory: Memory.blank() } }
+pub fn Line.answered() -> Line {
+  claim result.place == :main and every fact: Fact { not result.memory.has(fact) }
+
+  Line { place: :main, memory: Memory.blank() }
+}
 
 pub fn Line.is_over(self) -> Bool { @place.kind is not :menu }
 
+// What the script says that this button does, or none if it isn't an option.
+spec fn scripted(line: Line, button: Button) -> Transfer? {
+  options = bank.script_at(line.place).options
+  at = try options.find_where(option => option.button == button)
+  scripted_transfer(options[at], line.memory)
+}
+
 // Returns the line after a button is pressed. One that isn't an option changes nothing.
 pub fn Line.after(self, button: Button) -> Line {
+  claim if scripted(self, button) is none { result == self }
+  claim if scripted(self, button) is some(transfer) {
+    result.place == transfer.to and every fact: Fact {
+      result.memory.has(fact)
+        == (transfer.learns.has(fact) or (@memory.has(fact) and not transfer.forgets.has(fact)))
+    }
+  }
+
   option = bank.script_at(@place).option_for(button) else return self
   transfer = option.transfer(@memory)
   Line { place: transfer.to, memory: @memory.changed(transfer.learns, transfer.forgets) }
@@ -50,7 +70,41 @@ pub data Step { from: Place, button: Button, remark: Text }
 // All that the caller hears at one time. There's no step at the start of a call.
 pub data Heard { step: Step?, recording: Recording, asides: List<Text> }
 
+// The recording has the script's speech, and just those of its options that have a label.
+pub spec fn is_as_written(recording: Recording) -> Bool {
+  written = bank.script_at(recording.place)
+  recording.speech == written.speech and every prompt: Prompt {
+    recording.prompts.has(prompt) == any option in written.options {
+      option.button == prompt.button and option.label == prompt.label
+    }
+  }
+}
+
+// The script for where the line is has this aside, about a fact that the system knows.
+pub spec fn is_added(line: Line, text: Text) -> Bool {
+  any aside in bank.script_at(line.place).asides {
+    aside.text == text and line.memory.has(aside.fact)
+  }
+}
+
+// The step is a press of this button on this line, with the script's remark or else the refusal.
+pub spec fn is_step_from(line: Line, button: Button, step: Step) -> Bool {
+  step.from == line.place and step.button == button and match scripted(line, button) {
+    some(transfer) => step.remark == transfer.remark
+    none => step.remark == line.place.department.refusal
+  }
+}
+
+// What's heard on reaching this line is all that its script has for the caller, and nothing more.
+spec fn is_said_on(line: Line, heard: Heard) -> Bool {
+  heard.recording.place == line.place
+    and is_as_written(heard.recording)
+    and every text: Text { heard.asides.has(text) == is_added(line, text) }
+}
+
 fn Line.listen(self, step: Step?) -> Heard {
+  claim result.step == step and is_said_on(self, result)
+
   script = bank.script_at(@place)
   prompts = script.options.filter_map(option => {
     some(Prompt { button: option.button, label: try option.label })
@@ -63,10 +117,17 @@ fn Line.listen(self, step: Step?) -> Heard {
   }
 }
 
-pub fn greeting() -> Heard { Line.answered().listen(none) }
+pub fn greeting() -> Heard {
+  claim result.step is none and is_said_on(Line.answered(), result)
+
+  Line.answered().listen(none)
+}
 
 // Returns what a caller on this line hears if they press the button.
 pub fn Line.reply_to(self, button: Button) -> Heard {
+  claim result.step is some(step) and is_step_from(self, button, step)
+  claim is_said_on(@after(button), result)
+
   remark: Text = if bank.script_at(@place).option_for(button) is some(option) {
     option.transfer(@memory).remark
   } else {
