@@ -3,7 +3,8 @@ import ./call { Call }
 import ./errands { Errand, Pars }
 import ./keypad { Button }
 import ./notebook { Finding, Notebook, is_part_of }
-import ./switchboard { destination, heard_after, is_added, is_as_written, is_step_from }
+import ./places { Place }
+import ./switchboard { Step, destination, heard_after, is_added, is_as_written, is_step_from }
 
 // Only the last call can still be on the line.
 pub type Game {
@@ -14,7 +15,7 @@ pub type Game {
   claim every finding, route in @notebook.notes {
     was_dialled(@calls, route) and is_part_of(finding, heard_after(route))
   }
-  // Whatever was heard at any point of any call is in the notebook.
+  // Whatever was heard at any point of any call is in the notebook, with a route that's no longer.
   claim every call in @calls { is_written_up(@notebook, call.buttons) }
 
 spec fn was_dialled(calls: [Call], route: [Button]) -> Bool {
@@ -26,7 +27,7 @@ spec fn was_dialled(calls: [Call], route: [Button]) -> Bool {
 spec fn is_written_up(book: Notebook, buttons: [Button]) -> Bool {
   every count in 0..=buttons.size {
     every finding: Finding {
-      if is_part_of(finding, heard_after(buttons[..count])) { book.notes.has(finding) }
+      if is_part_of(finding, heard_after(buttons[..count])) { book.has_within(finding, count) }
     }
   }
 }
@@ -44,6 +45,48 @@ pub proof fn notes_give_nothing_away(game: Game, finding: Finding, route: [Butto
     :outcome(step, to) => to == line.place
       and route.last() is some(button)
       and is_step_from(destination(route[..route.size - 1]), button, step)
+  }
+}
+
+// At this point of a call, the button was pressed in one place, and led to the other.
+spec fn has_led(buttons: [Button], at: Int, from: Place, button: Button, to: Place) -> Bool {
+  0 <= at < buttons.size
+    and buttons[at] == button
+    and destination(buttons[..at]).place == from
+    and destination(buttons[..at + 1]).place == to
+}
+
+// The arrow beside an option stands for just the places that the player has reached by it.
+pub proof fn arrows_are_earned(game: Game, from: Place, button: Button, to: Place) {
+  claim game.notebook.destinations(from, button).has(to) == any call in game.calls {
+    any at in 0..call.buttons.size { has_led(call.buttons, at, from, button, to) }
+  }
+
+  prove every step: Step {
+    if step.from == from and step.button == button and game.notebook.notes.has(:outcome(step, to)) {
+      any call in game.calls {
+        any at in 0..call.buttons.size { has_led(call.buttons, at, from, button, to) }
+      }
+    }
+  } by {
+    route = game.notebook.notes[:outcome(step, to)]
+    notes_give_nothing_away(game, :outcome(step, to), route)
+    prove every call in game.calls {
+      if route.size <= call.buttons.size and call.buttons[..route.size] == route {
+        has_led(call.buttons, route.size - 1, from, button, to)
+      }
+    }
+  }
+
+  prove every call in game.calls {
+    every at in 0..call.buttons.size {
+      if has_led(call.buttons, at, from, button, to) {
+        heard_after(call.buttons[..at + 1]).step is some(step)
+          and step.from == from
+          and step.button == button
+          and game.notebook.notes.has(:outcome(step, to))
+      }
+    }
   }
 }
 

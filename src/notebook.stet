@@ -33,6 +33,10 @@ pub type Notebook { pub readonly notes: Map<Finding, List<Button>> = Map() }
 
 pub fn Notebook.new() -> Notebook { Notebook {} }
 
+pub spec fn Notebook.has_within(self, finding: Finding, limit: Int) -> Bool {
+  @notes.get(finding) is some(route) and route.size <= limit
+}
+
 pub fn Notebook.write(edit self, heard: Heard, route: [Button]) {
   claim every finding: Finding {
     @notes.has(finding) == ((old @notes).has(finding) or is_part_of(finding, heard))
@@ -42,7 +46,16 @@ pub fn Notebook.write(edit self, heard: Heard, route: [Button]) {
     (old @notes).get(finding) == noted or (noted == route and is_part_of(finding, heard))
   }
 
-  for finding in findings_in(heard) {
+  // No note's route gets longer, and none of those just heard is left with a longer one than this.
+  claim every finding, known in old @notes { @has_within(finding, known.size) }
+  claim every finding: Finding {
+    if is_part_of(finding, heard) { @has_within(finding, route.size) }
+  }
+
+  findings = findings_in(heard)
+  for at, finding in findings {
+    invariant every done in findings[..at] { @has_within(done, route.size) }
+
     if @notes.get(finding) is some(known) and known.size <= route.size { continue }
     @notes[finding] = route
   }
@@ -83,8 +96,31 @@ pub fn Notebook.pages(self) -> List<Page> {
 
 // Returns each place that this button has been known to lead to from here.
 pub fn Notebook.destinations(self, from: Place, button: Button) -> List<Place> {
+  claim every to: Place {
+    result.has(to) == any step: Step {
+      step.from == from and step.button == button and @notes.has(:outcome(step, to))
+    }
+  }
+
+  claim every to in result { result.count_of(to) == 1 }
+
   var places = List<Place>()
   for finding, _ in @notes {
+    invariant every to in places {
+      any step: Step {
+        step.from == from and step.button == button and @notes.has(:outcome(step, to))
+      }
+    }
+
+    invariant every seen, _ in @notes {
+      if not _rest.has(seen)
+          and seen is :outcome(step, to)
+          and step.from == from
+          and step.button == button {
+        places.has(to)
+      }
+    }
+
     if finding is :outcome(step, to) and step.from == from and step.button == button {
       places.push_unique(to)
     }
