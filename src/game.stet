@@ -2,7 +2,7 @@
 import ./call { Call }
 import ./errands { Errand, Pars }
 import ./keypad { Button }
-import ./notebook { Finding, Notebook, is_part_of }
+import ./notebook { Finding, Notebook, is_part_of, place_of }
 import ./places { Place }
 import ./switchboard { Step, destination, heard_after, is_added, is_as_written, is_step_from }
 
@@ -45,6 +45,28 @@ pub proof fn notes_give_nothing_away(game: Game, finding: Finding, route: [Butto
     :outcome(step, to) => to == line.place
       and route.last() is some(button)
       and is_step_from(destination(route[..route.size - 1]), button, step)
+  }
+}
+
+// The pages have every note, with its route, and nothing else.
+pub proof fn pages_are_the_notes(game: Game, finding: Finding, route: [Button]) {
+  claim (game.notebook.notes.get(finding) == route)
+    == any page in game.notebook.pages() { page.gives(finding, route) }
+
+  // The place that a note is about has been heard too, so it has a page.
+  if game.notebook.notes.get(finding) == route {
+    notes_give_nothing_away(game, finding, route)
+    count = if finding is :outcome(_, _) { route.size - 1 } else { route.size }
+    recording = heard_after(route[..count]).recording
+    prove recording.place == place_of(finding)
+    prove every call in game.calls {
+      if route.size <= call.buttons.size and call.buttons[..route.size] == route {
+        call.buttons[..count] == route[..count]
+          and game.notebook.has_within(:recording(recording), count)
+      }
+    }
+
+    prove game.notebook.notes.has(:recording(recording))
   }
 }
 

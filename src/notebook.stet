@@ -72,26 +72,95 @@ pub data Page {
   outcomes: List<Outcome> = [],
 }
 
-// Returns a page for each place that's been heard, by department and then in order of discovery.
-pub fn Notebook.pages(self) -> List<Page> {
-  // A place's recording is always written down before anything else about it.
-  var pages = Map<Place, Page>()
+// The place whose page a finding belongs on.
+pub spec fn place_of(finding: Finding) -> Place {
+  match finding {
+    :recording(recording) => recording.place
+    :aside(place, _) => place
+    :outcome(step, _) => step.from
+  }
+}
+
+// The page has this finding, and gives this route for it.
+pub spec fn Page.gives(self, finding: Finding, route: [Button]) -> Bool {
+  place_of(finding) == @recording.place and match finding {
+    :recording(recording) => @recording == recording and @route == route
+    :aside(_, text) => @asides.has(Aside { text, route })
+    :outcome(step, to) =>
+      @outcomes.has(Outcome { button: step.button, remark: step.remark, to, route })
+  }
+}
+
+// The page has all the asides and outcomes that are noted for its place, and nothing that isn't.
+spec fn Notebook.is_copied_to(self, page: Page) -> Bool {
+  place = page.recording.place
+  @notes.get(:recording(page.recording)) == page.route
+    and (every aside in page.asides { @notes.get(:aside(place, aside.text)) == aside.route })
+    and (every outcome in page.outcomes {
+      step = Step { from: place, button: outcome.button, remark: outcome.remark }
+      @notes.get(:outcome(step, outcome.to)) == outcome.route
+    })
+    and every finding, route in @notes {
+      if place_of(finding) == place and finding is not :recording(_) { page.gives(finding, route) }
+    }
+}
+
+fn Notebook.page(self, recording: Recording, first_route: [Button]) -> Page {
+  proved require @notes.get(:recording(recording)) == first_route
+  claim result.recording == recording and @is_copied_to(result)
+
+  var page = Page { recording, route: first_route }
   for finding, route in @notes {
-    match finding {
-      :recording(recording) => pages[recording.place] = Page { recording, route }
-      :aside(place, text) => pages[place].asides.push(Aside { text, route })
-      :outcome(step, to) => {
-        pages[step.from].outcomes.push(Outcome {
-          button: step.button,
-          remark: step.remark,
-          to,
-          route,
-        })
+    invariant page.recording == recording and page.route == first_route
+    invariant every aside in page.asides {
+      @notes.get(:aside(recording.place, aside.text)) == aside.route
+    }
+
+    invariant every outcome in page.outcomes {
+      step = Step { from: recording.place, button: outcome.button, remark: outcome.remark }
+      @notes.get(:outcome(step, outcome.to)) == outcome.route
+    }
+
+    invariant every seen, its_route in @notes {
+      if not _rest.has(seen) and place_of(seen) == recording.place and seen is not :recording(_) {
+        page.gives(seen, its_route)
       }
+    }
+
+    match finding {
+      :aside(place, text) if place == recording.place => page.asides.push(Aside { text, route })
+      :outcome(step, to) if step.from == recording.place =>
+        page.outcomes.push(Outcome { button: step.button, remark: step.remark, to, route })
+      else => {}
     }
   }
 
-  pages.values().sorted_by(page => Int(page.recording.place.department))
+  page
+}
+
+// Returns a page for each place that's been heard, by department and then in order of discovery.
+pub fn Notebook.pages(self) -> List<Page> {
+  claim every page in result { @is_copied_to(page) }
+  claim every recording: Recording {
+    if @notes.has(:recording(recording)) {
+      any page in result { page.recording == recording }
+    }
+  }
+
+  var pages = List<Page>()
+  for finding, route in @notes {
+    invariant every page in pages { @is_copied_to(page) }
+    invariant every recording: Recording {
+      if @notes.has(:recording(recording)) and not _rest.has(:recording(recording)) {
+        any page in pages { page.recording == recording }
+      }
+    }
+
+    if finding is :recording(recording) { pages.push(@page(recording, route)) }
+  }
+
+  pages.sort_by(page => Int(page.recording.place.department))
+  pages
 }
 
 // Returns each place that this button has been known to lead to from here.
@@ -140,6 +209,8 @@ fn Page.searchable_text(self) -> Text {
 
 // Returns the pages that have every word of the query, in any order and either case.
 pub fn Notebook.search(self, query: Str) -> List<Page> {
+  claim every page in result { @is_copied_to(page) }
+
   words = unicode.lower(query)
   @pages().filter(page => {
     text = page.searchable_text()
