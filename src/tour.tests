@@ -1,8 +1,21 @@
 // A helper for tests that are about everything that a player could ever hear.
 import ./bank
+import ./errands { Errand }
 import ./keypad { Button }
 import ./places { Place }
 import ./switchboard { Heard, Line }
+
+// Spoilers. They're written out so that a change that opens a shortcut is noticed.
+pub table solution(errand: Errand) -> Str {
+  :pen       => "21332"
+  :card      => "31233312"
+  :address   => "4122321"
+  :name      => "1439385"
+  :fee       => "522*63232"
+  :alive     => "5111*31234321"
+  :florins   => "2313*123221"
+  :complaint => "2313*123122*4303220"
+}
 
 // Returns each line that a call can get to, nearest first, with the fewest buttons that lead to it.
 pub fn every_line() -> Map<Line, List<Button>> {

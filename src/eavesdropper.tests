@@ -1,0 +1,70 @@
+// A slow, plain model for the screens' tests: somebody who listens in on every call, and keeps a
+// transcript. It uses nothing from the notebook.
+import ./errands { Errand }
+import ./game { Game }
+import ./keypad { Button }
+import ./places { Place }
+import ./switchboard { Heard, dial }
+import ./tour
+
+// A call that begins as the errand's solution does, so that generated calls get deep into the bank.
+pub data Walk { errand: Errand, head_start: u8, choices: Choices }
+pub type Choices = List<u8> where it.size <= 20
+pub type Walks = List<Walk> where it.size <= 8
+
+// Most of a menu's options are its first few.
+const likely_keys = "1112223334567890**"
+
+pub fn buttons_of(walk: Walk) -> List<Button> {
+  solution = tour.solution(walk.errand)
+  var keys: Text = solution[..walk.head_start % (solution.size + 1)]
+  for choice in walk.choices { keys.push(likely_keys[choice % likely_keys.size]) }
+  keypad.parse(keys) else panic("not buttons")
+}
+
+pub data Entry { dialled: List<Button>, heard: Heard }
+
+pub data Played { game: Game = Game.new(), transcript: List<Entry> = [] }
+
+pub fn Played.make_call(edit self, errand: Errand, buttons: [Button]) {
+  @game.ring(errand)
+  @transcript.push(Entry { dialled: [], heard: switchboard.greeting() })
+  for at, button in buttons {
+    @game.press(button)
+    line = dial(buttons[..at])
+    if not line.is_over() {
+      @transcript.push(Entry { dialled: buttons[..=at], heard: line.reply_to(button) })
+    }
+  }
+}
+
+pub fn play(walks: [Walk]) -> Played {
+  var played = Played {}
+  for walk in walks { played.make_call(walk.errand, buttons_of(walk)) }
+  played
+}
+
+// Makes a call for each different thing that can be heard.
+pub fn play_everything() -> Played {
+  var played = Played {}
+  for _, route in tour.everything_heard() { played.make_call(:pen, route) }
+  played
+}
+
+pub fn Entry.place(self) -> Place { @heard.recording.place }
+
+pub fn Played.arrivals_at(self, place: Place) -> List<Entry> {
+  @transcript.filter(entry => entry.place() == place)
+}
+
+pub fn Played.presses_at(self, place: Place) -> List<Entry> {
+  @transcript.filter(entry => entry.heard.step?.from == place)
+}
+
+// The places that have been heard, by department and then as they were found.
+pub fn Played.places(self) -> List<Place> {
+  Set.of(@transcript.map(entry => entry.place())).keys().sorted_by(place => Int(place.department))
+}
+
+// Returns the words inside a row of a panel, with one space between each.
+pub fn tidy(row: Str) -> Text { row.replace("│", " ").words().list().join(" ") }

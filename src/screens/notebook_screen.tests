@@ -1,0 +1,163 @@
+// Compares all that the notebook draws, word for word, with what an eavesdropper heard.
+import ../eavesdropper { Entry, Played, Walks, play, play_everything, tidy }
+import ../places { Place }
+
+const down = "\x1b[B"
+const page_down = "\x1b[6~"
+
+// The notebook, open on a screen that's 80 columns wide.
+data Desk { book: Notebook, session: ui.Session, reading: Reading = Reading {} }
+
+// By default, the screen is so tall that nothing scrolls.
+fn open(played: Played, rows: Int = 80) -> Desk {
+  Desk { book: played.game.notebook, session: ui.Session.new((80, rows)) }
+}
+
+// What's in the two panels, without their borders or blank rows.
+data Shown { index: List<Text> = [], title: Text = "", page: List<Text> = [] }
+
+fn Desk.after(edit self, keys: Str) -> Shown {
+  @session.send_keys(keys, uses_alt: false)
+  frame =
+    @session.render((edit provider) => with ui.View = edit provider { show(@book, edit @reading) })
+
+  var shown = Shown {}
+  for row in frame.text().replace("┃", " ").replace("▌", " ").lines() {
+    if row.cut_text("╮╭") is (_, some(top)) { shown.title = tidy(top.cut_text("─").0) }
+    if row.cut_text("││") is (left, some(right)) {
+      if not tidy(left).is_empty() { shown.index.push(tidy(left)) }
+      if not tidy(right).is_empty() { shown.page.push(tidy(right)) }
+    }
+  }
+
+  shown
+}
+
+fn dial_note(entries: [Entry]) -> Text {
+  route = entries.min_by(entry => entry.dialled.size)?.dialled else panic("it wasn't heard")
+  if route.is_empty() { "" } else { "[dial {keypad.spell(route)}]" }
+}
+
+fn remark(entry: Entry) -> Text { entry.heard.step?.remark else "" }
+
+fn expected_page(played: Played, place: Place) -> Text {
+  arrivals = played.arrivals_at(place)
+  recording = arrivals[0].heard.recording
+  var parts: List<Text> = [recording.speech, dial_note(arrivals)]
+  for aside in Set.of(arrivals.flat_map(entry => entry.heard.asides)) {
+    heard_it = arrivals.filter(entry => entry.heard.asides.has(aside))
+    parts.push("It added: {aside} {dial_note(heard_it)}")
+  }
+
+  var duds = List<Text>()
+  for button in Button.all {
+    presses = played.presses_at(place).filter(entry => entry.heard.step?.button == button)
+    if recording.prompts.first_where(prompt => prompt.button == button) is some(prompt) {
+      parts.push("{button.symbol} {prompt.label}")
+      if presses.is_empty() { parts.push("(not tried)") }
+    } else if presses.is_empty() {
+      continue
+    } else if remark(presses[0]) == place.department.refusal {
+      duds.push("{button.symbol}")
+      continue
+    } else {
+      parts.push("{button.symbol} (not read out)")
+    }
+
+    for (to, said), alike in presses.group_by(entry => (entry.place(), remark(entry))) {
+      parts.push("→ {to.title} {dial_note(alike)} {said}")
+    }
+  }
+
+  if not duds.is_empty() {
+    parts.push("{duds.sorted().join(" ")} did nothing. {place.department.refusal}")
+  }
+
+  tidy(parts.join(" "))
+}
+
+fn titles(places: [Place]) -> List<Text> { places.map(place => "{place.title}") }
+
+fn check_pages(played: Played) {
+  var desk = open(played)
+  expect desk.after("").index == titles(played.places())
+  for at, place in played.places() {
+    shown = desk.after(if at == 0 { "" } else { down })
+    expect shown.title == "{place.department.title}: {place.title}"
+    expect shown.page.join(" ") == expected_page(played, place)
+  }
+}
+
+test "the pages show just what was heard, each thing with its shortest route" (walks: Walks) {
+  check_pages(play(walks))
+}
+
+test "a full notebook shows everything that can be heard" { check_pages(play_everything()) }
+
+test "every row of a full notebook can be scrolled to on an 80 by 24 screen" {
+  played = play_everything()
+  var tall = open(played), short = open(played, 24)
+  for at in 0..Place.all.size {
+    turn: Str = if at == 0 { "" } else { down }
+    var seen = short.after(turn).page
+    for _ in 0..8 { seen += short.after(page_down).page }
+    expect Set.of(seen) == Set.of(tall.after(turn).page)
+  }
+}
+
+// The bank's words and names that belong on each page, in lower case.
+fn searchable(played: Played) -> Map<Place, Text> {
+  Map.of(played.places(), place => {
+    var parts = Set.of<Text>([place.title, place.department.title])
+    for entry in played.arrivals_at(place) {
+      parts.add(entry.heard.recording.speech)
+      parts.extend(entry.heard.asides + entry.heard.recording.prompts.map(prompt => prompt.label))
+    }
+
+    for entry in played.presses_at(place) { parts.extend([remark(entry), entry.place().title]) }
+    (place, parts.keys().join(" ").lower_ascii())
+  })
+}
+
+fn with_all(texts: Map<Place, Text>, words: [Text]) -> List<Place> {
+  texts.keys().filter(place => words.all(word => texts[place].contains(word)))
+}
+
+test "each word that the bank can say finds just the pages that have it" {
+  set_time_limit(120s)
+  played = play_everything()
+  texts = searchable(played)
+  for word in Set.of(texts.values().join(" ").words().list()) {
+    found = played.game.notebook.search(word).map(page => page.recording.place)
+    expect (word, found) == (word, with_all(texts, [word]))
+  }
+}
+
+// Picks the end of a word. It may be from a call that the player hasn't made.
+data Term { at: u16, skipped: u8, is_shouted: Bool }
+type Terms = List<Term> where it.size <= 3
+
+test "typing a search lists just the pages with all of its words" (
+  walks: Walks,
+  not_made: Walks,
+  terms: Terms,
+) {
+  played = play(walks)
+  vocabulary = searchable(play(walks + not_made)).values().join(" ").words().list() + ["zzz"]
+  var words = List<Text>(), typed = ""
+  for term in terms {
+    whole = vocabulary[term.at % vocabulary.size]
+    word = whole[term.skipped % whole.size..]
+    words.push(word)
+    typed.add(" {if term.is_shouted { word.upper_ascii() } else { word }}")
+  }
+
+  var desk = open(played)
+  expect desk.after(typed).index == titles(with_all(searchable(played), words))
+}
+
+test "a search shows its first match, whatever page was open" {
+  var desk = open(play_everything())
+  _ = desk.after(down.repeat(3))
+  expect desk.after("huff").title == "Customer Delight: Your feelings"
+}
