@@ -26,16 +26,23 @@ pub data Entry { dialled: List<Button>, heard: Heard }
 
 pub data Played { game: Game = Game.new(), transcript: List<Entry> = [] }
 
-pub fn Played.make_call(edit self, errand: Errand, buttons: [Button]) {
+pub fn Played.ring(edit self, errand: Errand) {
   @game.ring(errand)
   @transcript.push(Entry { dialled: [], heard: switchboard.greeting() })
-  for at, button in buttons {
-    @game.press(button)
-    line = dial(buttons[..at])
-    if not line.is_over() {
-      @transcript.push(Entry { dialled: buttons[..=at], heard: line.reply_to(button) })
-    }
+}
+
+pub fn Played.press(edit self, button: Button) {
+  @game.press(button)
+  before = @transcript[@transcript.size - 1].dialled
+  line = dial(before)
+  if line.place.kind is :menu {
+    @transcript.push(Entry { dialled: before + [button], heard: line.reply_to(button) })
   }
+}
+
+fn Played.make_call(edit self, errand: Errand, buttons: [Button]) {
+  @ring(errand)
+  for button in buttons { @press(button) }
 }
 
 pub fn play(walks: [Walk]) -> Played {

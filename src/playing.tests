@@ -1,0 +1,127 @@
+// Plays generated games through the real keys, and compares the call screen and the scores with an
+// eavesdropper's transcript after each key.
+import extra/term_ui as ui
+import ./app { App }
+import ./eavesdropper { Played, Walks, buttons_of, tidy }
+import ./errands { Errand }
+import ./game { Game }
+import ./keypad { Button }
+import ./places { Place }
+import ./switchboard { Prompt }
+import ./tour
+import ./view
+
+const up = "\x1b[A"
+const down = "\x1b[B"
+const escape = "\x1b"
+
+data Player { app: App, session: ui.Session }
+
+// Types the keys, and returns the rows of the screen that aren't blank.
+fn Player.after(edit self, keys: Str) -> List<Text> {
+  @session.send_keys(keys, uses_alt: false)
+  frame = @session.render((edit provider) => with ui.View = edit provider { view.show(edit @app) })
+  frame.text().replace("─", "").lines().map(row => tidy(row)).filter(row => not row.is_empty())
+}
+
+fn par(errand: Errand) -> Size { tour.solution(errand).size }
+
+fn option_row(played: Played, place: Place, prompt: Prompt) -> Text {
+  presses = played.presses_at(place).filter(entry => entry.heard.step?.button == prompt.button)
+  arrow: Text = match Set.of(presses.map(entry => entry.place())).keys() {
+    [] => ""
+    [only] => "→ {only.title}"
+    several => "→ {several.size} different places"
+  }
+
+  "{prompt.button.symbol} {prompt.label} {arrow}"
+}
+
+// The screen just after the transcript's last entry, apart from the help at the bottom.
+fn expected_call(played: Played, errand: Errand, number: Size) -> Text {
+  entry = played.transcript.last() else panic("nobody has rung")
+  place = entry.place()
+  keys = entry.dialled.size
+  var parts: List<Text> = [
+    "{errand.title} call {number}",
+    "╭ {place.department.title}: {place.title} ╮",
+    entry.heard.step?.remark else "",
+    entry.heard.recording.speech,
+  ]
+  parts += entry.heard.asides
+  parts += entry.heard.recording.prompts.map(prompt => option_row(played, place, prompt))
+  if place == errand.clerk {
+    parts += [errand.ending(), "You reached a human being in {keys} keys."]
+    parts.push(
+      if keys == par(errand) {
+        "That's par. It can't be done in fewer."
+      } else {
+        "That's {keys - par(errand)} over par."
+      }
+    )
+  } else if place.kind is :clerk {
+    parts.push("You explain. {place.title} is ever so sorry, but it's somebody else's job.")
+  } else if place.kind is :dead_end {
+    parts.push("Click.")
+  }
+
+  if place != errand.clerk and place.kind is not :menu {
+    parts.push("The line is dead. Press r to redial.")
+  }
+
+  parts.push("╰╯ Dialled {keypad.spell(entry.dialled)}")
+  parts.push("{keys} {if keys == 1 { "key" } else { "keys" }}, par {par(errand)}")
+  tidy(parts.join(" "))
+}
+
+// `scores` has one for each call about the errand, which is none if the call didn't succeed.
+fn expected_errand_row(errand: Errand, scores: [Size?]) -> Text {
+  row = "{errand.title} {scores.size} {par(errand)}"
+  best = scores.filter_map(score => score).sorted().first() else return row
+  "{row} {best} {if best == par(errand) { "★ at par" } else { "✓ done" }}"
+}
+
+fn check_calls(calls: [(Errand, List<Button>)]) {
+  var player = Player { app: App.new(Game.new()), session: ui.Session.new((80, 24)) }
+  var played = Played {}
+  var scores = Map.of(Errand.all, errand => (errand, List<Size?>()))
+  for (errand, buttons) in calls {
+    var keys = up.repeat(Errand.all.size) + down.repeat(Int(errand)) + "\r"
+    played.ring(errand)
+    for count in 0..=buttons.size {
+      rows = player.after(keys)
+      expect rows[..rows.size - 1].join(" ")
+        == expected_call(played, errand, scores[errand].size + 1)
+
+      button = buttons.get(count) else break
+      keys = "{button.symbol}"
+      played.press(button)
+    }
+
+    last = played.transcript[played.transcript.size - 1]
+    scores[errand].push(if last.place() == errand.clerk { last.dialled.size } else { none })
+    rows = player.after(escape)
+    for listed, its_scores in scores { expect rows.has(expected_errand_row(listed, its_scores)) }
+    done = scores.count((_, its_scores) => its_scores.any(score => score is not none))
+    expect rows.has("╭ Things to do: {done} of 8 done ╮")
+  }
+}
+
+// A call may be about one errand, and head for another's clerk.
+test "the screen shows just what's said, the arrows that were earned and the lowest scores" (
+  walks: Walks,
+  mistaken: Errand?,
+) {
+  check_calls(walks.map(walk => (mistaken else walk.errand, buttons_of(walk))))
+}
+
+test "every errand can be done at the keyboard, and a worse call doesn't spoil the score" {
+  var calls = List<(Errand, List<Button>)>()
+  for detour in ["77", "", "8"] {
+    for errand in Errand.all {
+      calls.push((errand, keypad.parse(detour + tour.solution(errand)) else panic("not buttons")))
+    }
+  }
+
+  check_calls(calls)
+}
