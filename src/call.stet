@@ -13,9 +13,13 @@ pub type Call {
 }
   // Where a call has got to depends on its buttons and nothing else.
   claim @line == destination(@buttons)
-  claim if @buttons.size > 0 { @previous == destination(@buttons[..@buttons.size - 1]) }
+  claim @previous == destination(@buttons[..max(@buttons.size - 1, 0)])
   // No button is counted once a clerk has answered or the line has gone dead.
-  claim every count in 0..@buttons.size { destination(@buttons[..count]).place.kind == :menu }
+  claim is_one_call(@buttons)
+
+pub spec fn is_one_call(buttons: [Button]) -> Bool {
+  every count in 0..buttons.size { destination(buttons[..count]).place.kind == :menu }
+}
 
 pub fn Call.new(errand: Errand) -> Call { Call { errand } }
 

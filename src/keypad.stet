@@ -14,14 +14,37 @@ pub table Button | symbol: Char {
   star           | '*'
 }
 
+pub spec fn spells(text: Str, buttons: [Button]) -> Bool {
+  text.size == buttons.size and every at, button in buttons { Int(text[at]) == Int(button.symbol) }
+}
+
 // Writes buttons as they'd be dialled, such as "13*2".
-pub fn spell(buttons: [Button]) -> Text { buttons.map(button => "{button.symbol}").join("") }
+pub fn spell(buttons: [Button]) -> Text {
+  claim spells(result, buttons)
+
+  var text = ""
+  for at, button in buttons {
+    invariant spells(text, buttons[..at])
+
+    text.push_char(button.symbol)
+  }
+
+  text
+}
 
 // Undoes `spell`. Returns none if the text has a symbol that isn't on the keypad.
 pub fn parse(text: Str) -> List<Button>? {
+  claim if result is some(buttons) { spells(text, buttons) }
+  claim every buttons: [Button] {
+    if spells(text, buttons) { result == buttons }
+  }
+
   var buttons = List<Button>()
-  for symbol in text.chars {
-    buttons.push(try Button.all.first_where(button => button.symbol == symbol))
+  for at, byte in text.bytes {
+    invariant buttons.size == at
+      and every i, button in buttons { Int(text[i]) == Int(button.symbol) }
+
+    buttons.push(try Button.all.first_where(button => button.symbol == Char(byte)))
   }
 
   buttons

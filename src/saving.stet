@@ -1,8 +1,9 @@
 // The saved game. It holds only what was dialled, since replaying that gives back everything else.
 import json { Json }
+import ./call { is_one_call }
 import ./errands { Errand }
 import ./game { Game }
-import ./keypad
+import ./keypad { Button }
 
 // Raise this when a released menu is rewired, or says something new. Old calls would otherwise be
 // replayed through the new menus, and would fill the notebook with things that the player has never
@@ -19,22 +20,66 @@ pub table Unreadable | message: LogLine {
   other_edition      | "it's from another edition of the game"
 }
 
-pub fn encode(game: Game) -> Text {
+spec fn is_record_of(saved: SavedGame, game: Game) -> Bool {
+  saved.edition == edition
+    and saved.calls.size == game.calls.size
+    and every at, call in game.calls {
+      saved.calls[at].errand == call.errand and keypad.spells(saved.calls[at].dialled, call.buttons)
+    }
+}
+
+fn record(game: Game) -> SavedGame {
+  claim is_record_of(result, game)
+
   calls =
     game.calls.map(call => SavedCall { errand: call.errand, dialled: keypad.spell(call.buttons) })
-  json.encode(SavedGame { edition, calls })
+  SavedGame { edition, calls }
 }
+
+pub fn encode(game: Game) -> Text { json.encode(record(game)) }
 
 pub fn decode(contents: [u8]) -> Game {
   saved = json.decode_saved<SavedGame>(contents) catch _ { fail Unreadable.damaged }
+  replay(saved)
+}
+
+fn replay(saved: SavedGame) -> Game {
+  claim if saved.edition != edition { fails }
+  claim every played: Game {
+    if is_record_of(saved, played) { succeeds and result.calls == played.calls }
+  }
+
   if saved.edition != edition { fail Unreadable.other_edition }
 
   var game = Game.new()
-  for call in saved.calls {
+  for at, call in saved.calls {
+    invariant game.calls.size == at
+    invariant every played: Game {
+      if is_record_of(saved, played) { game.calls == played.calls[..at] }
+    }
+
     buttons = keypad.parse(call.dialled) else fail Unreadable.damaged
-    game.ring(call.errand)
-    for button in buttons { game.press(button) }
+    replay_call(edit game, call.errand, buttons)
   }
 
   game
 }
+
+fn replay_call(edit game: Game, errand: Errand, buttons: [Button]) {
+  spec last = (old game.calls).size
+  claim game.calls.size == last + 1 and game.calls[..last] == old game.calls
+  claim game.calls[last].errand == errand
+  claim if is_one_call(buttons) { game.calls[last].buttons == buttons }
+
+  game.ring(errand)
+  for at, button in buttons {
+    invariant game.calls.size == last + 1 and game.calls[..last] == old game.calls
+    invariant game.calls[last].errand == errand
+    invariant if is_one_call(buttons) { game.calls[last].buttons == buttons[..at] }
+
+    game.press(button)
+  }
+}
+
+// A saved game is never refused by its own edition, and loads with the same calls.
+pub proof fn reads_back(game: Game) { claim decode(encode(game)).calls == game.calls }
