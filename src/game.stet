@@ -118,6 +118,7 @@ pub fn Game.new() -> Game { Game {} }
 pub fn Game.ring(edit self, errand: Errand) {
   claim @calls.size == (old @calls).size + 1 and @calls[..@calls.size - 1] == old @calls
   claim @calls.last() is some(latest) and latest.errand == errand and latest.buttons.is_empty()
+  claim @progress().is_past((old self).progress())
 
   call = Call.new(errand)
   @notebook.write(call.heard(), call.buttons)
@@ -133,6 +134,7 @@ pub fn Game.press(edit self, button: Button) {
   claim @calls.size == last + 1 and @calls[..last] == (old @calls)[..last]
   claim @calls[last].errand == was.errand
   claim @calls[last].buttons == if was.is_over() { was.buttons } else { was.buttons + [button] }
+  claim @calls == old @calls or @progress().is_past((old self).progress())
 
   edit call = @calls[@calls.size - 1]
   call.press(button)
@@ -169,6 +171,11 @@ pub fn Game.calls_about(self, errand: Errand) -> Size {
 
 // How far a game has got. It changes whenever the game does, since calls only ever grow.
 pub data Progress { calls: Size, buttons_in_last: Size? }
+
+// Each change takes a game past all that it was before, so it can't be mistaken for a saved one.
+spec fn Progress.is_past(self, earlier: Progress) -> Bool {
+  (@calls, @buttons_in_last else 0) > (earlier.calls, earlier.buttons_in_last else 0)
+}
 
 pub fn Game.progress(self) -> Progress {
   Progress { calls: @calls.size, buttons_in_last: @calls.last()?.buttons.size }

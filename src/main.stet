@@ -52,11 +52,21 @@ fn save_changes(file: Path, edit state: State) {
 }
 
 // Play goes on after a failure, with a warning, and the save is tried again.
+fn save_or_warn(file: Path, edit state: State) {
+  state.app.warning = none
+  save_changes(file, edit state) catch e { state.app.warning = "Not saved: {e}" }
+}
+
 fn autosave(file: Path, edit state: State) {
   if state.saved != state.app.game.progress() and ui.every("save", save_delay) {
-    state.app.warning = none
-    save_changes(file, edit state) catch e { state.app.warning = "Not saved: {e}" }
+    save_or_warn(file, edit state)
   }
+
+  // The timer doesn't run while the game is suspended. The key is passed on, to suspend it.
+  ui.intercept_keys(event => {
+    if event is :key(:char('z'), :ctrl) { save_or_warn(file, edit state) }
+    false
+  })
 }
 
 // Takes over the terminal, runs the view until it ends, and then puts the terminal back.

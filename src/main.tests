@@ -56,6 +56,68 @@ test "a score outlasts a power cut a second later" with scenarios {
   })
 }
 
+fn saved_as(dialled: [Text]) -> Text {
+  calls = dialled.map(keys => `{"errand":"pen","dialled":"` + keys + `"}`)
+  `{"edition":1,"calls":[` + calls.join(",") + "]}"
+}
+
+test "the notebook outlasts the terminal being closed" with scenarios {
+  on_machine(() => {
+    player = start_game()
+    press(player, "\r13", "wine bar")
+    player.signal(:hup)
+    expect player.wait_for_exit(10s) == 129 and read_file(notebook_file) == saved_as(["13"])
+  })
+}
+
+test "each key and each redial is saved within about a quarter of a second" with scenarios {
+  on_machine(() => {
+    player = start_game()
+    var calls = List<Text>()
+    for key in "\r13r13r".chars {
+      if key is '\r' | 'r' { calls.push("") } else { calls[calls.size - 1].push_char(key) }
+      player.type_text("{key}")
+      wait(300ms)
+      expect read_file(notebook_file) == saved_as(calls)
+    }
+  })
+}
+
+test "steady dialling doesn't put off the save" with scenarios {
+  on_machine(() => {
+    player = start_game()
+    press(player, "\r", "Main menu")
+    for pressed in 1..=12 {
+      player.type_text("7")
+      wait(100ms)
+      if pressed < 3 { continue }
+      expect read_file(notebook_file) is some(saved) and saved.count("7") >= pressed - 2
+    }
+  })
+}
+
+test "the last keys are saved before Ctrl-Z suspends the game" with scenarios {
+  on_machine(() => {
+    player = start_game()
+    player.type_text("\r13\x1a")
+    wait(300ms)
+    expect player.terminal_output().contains(leave_full_screen)
+    expect read_file(notebook_file) == saved_as(["13"])
+  })
+}
+
+test "a later run adds to the calls of an earlier one" with scenarios {
+  on_machine(() => {
+    for keys in ["\r13q", "q", "\r21q"] {
+      player = start_game()
+      player.type_text(keys)
+      expect player.wait_for_exit(10s) == 0
+    }
+
+    expect read_file(notebook_file) == saved_as(["13", "21"])
+  })
+}
+
 test "a second copy is refused, and the first carries on" with scenarios {
   on_machine(() => {
     first = start_game()
@@ -71,6 +133,17 @@ test "a damaged file is left alone" with scenarios {
     result = run_command("")
     expect result.exit_code == 1 and result.stderr.contains("it's damaged")
     expect read_file(notebook_file) == "shopping list"
+  })
+}
+
+test "a file from another edition is left alone" with scenarios {
+  contents = saved_as(["13"]).replace(`"edition":1`, each(`"edition":0`, `"edition":2`))
+  on_machine(() => {
+    write_file(notebook_file, contents)
+    player = start_command("", has_terminal: true)
+    player.type_text("\r2q")
+    expect player.wait_for_exit(10s) == 1 and screen(player).contains("another edition")
+    expect read_file(notebook_file) == contents
   })
 }
 
