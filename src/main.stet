@@ -114,6 +114,13 @@ fn run() -> ui.Ending {
 }
 
 fn main() -> u8 {
+  // Nothing is saved by a second copy, or over a file that was refused.
+  claim before io.save(_, _) { io.lock returned _ }
+  claim before io.save(_, _) { load returned _ }
+
+  // The only write is `io.save`, which leaves the old file or the new one, and never a part.
+  claim never uses files except [io.make_private_folders, io.lock, io.read, io.save]
+
   _ = cli.read<Options>("reach") catch e { return cli.report(e) }
   ending = run() catch failure { return io.report(1, "reach: {failure.message}") }
   match ending {

@@ -147,6 +147,30 @@ test "a file from another edition is left alone" with scenarios {
   })
 }
 
+test "a file that can't be read isn't taken for a new game" with scenarios {
+  on_machine(() => {
+    write_file("{notebook_file}/in the way", "")
+    result = run_command("")
+    expect result.exit_code == 1 and result.stderr.contains("can't read the notebook")
+  })
+}
+
+test "a power cut in the middle of a save keeps the earlier calls" with scenarios {
+  delay = each(0..30) * 10ms
+  on_machine(() => {
+    player = start_game()
+    press(player, "\r21332", "That's par")
+    wait(1s)
+    set_disk_fault(:slow(20ms), optional: true)
+    player.type_text("r2")
+    wait(240ms + delay)
+    power_loss()
+    set_disk_fault(:ok)
+    press(start_game(), "", "at par")
+    expect [saved_as(["21332"]), saved_as(["21332", "2"])].has(read_file(notebook_file) else "")
+  })
+}
+
 test "a full disk gets a warning, until a save succeeds" with scenarios {
   on_machine(() => {
     player = start_game()

@@ -22,7 +22,21 @@ test "a saved game is a list of calls" {
   expect decode(`{"edition":1,"calls":[{"errand":"pen","dialled":"21332"}]}`).best(:pen) == 5
 }
 
+test "keys that are saved after the end of a call are ignored" {
+  game = decode(`{"edition":1,"calls":[{"errand":"pen","dialled":"2133211"}]}`)
+  expect encode(game) == `{"edition":1,"calls":[{"errand":"pen","dialled":"21332"}]}`
+}
+
+test "a file that's cut short is refused, wherever it's cut" {
+  whole = `{"edition":1,"calls":[{"errand":"pen","dialled":"13"},{"errand":"fee","dialled":""}]}`
+  expect decode(whole).calls.size == 2
+  expect decode(whole[..each(0..whole.size)]) fails :damaged
+}
+
 test "anything else is refused" {
+  expect decode(`{"edition":1}`) fails :damaged
+  expect decode(`{"calls":[]}`) fails :damaged
+  expect decode(`{"edition":1,"calls":[{"errand":"pen","dialled":"2é"}]}`) fails :damaged
   expect decode("") fails :damaged
   expect decode(`{"edition":1,"calls":[{"errand":"pen","dialled":"2x"}]}`) fails :damaged
   expect decode(`{"edition":1,"calls":[{"errand":"rob","dialled":"2"}]}`) fails :damaged
