@@ -23,11 +23,7 @@ pub fn spell(buttons: [Button]) -> Text {
   claim spells(result, buttons)
 
   var text = ""
-  for at, button in buttons {
-    invariant spells(text, buttons[..at])
-
-    text.push_char(button.symbol)
-  }
+  for button in buttons { text.push_char(button.symbol) }
 
   text
 }
@@ -40,10 +36,7 @@ pub fn parse(text: Str) -> List<Button>? {
   }
 
   var buttons = List<Button>()
-  for at, byte in text.bytes {
-    invariant buttons.size == at
-      and every i, button in buttons { Int(text[i]) == Int(button.symbol) }
-
+  for byte in text.bytes {
     buttons.push(try Button.all.first_where(button => button.symbol == Char(byte)))
   }
 

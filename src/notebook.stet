@@ -111,7 +111,6 @@ fn Notebook.page(self, recording: Recording, first_route: [Button]) -> Page {
 
   var page = Page { recording, route: first_route }
   for finding, route in @notes {
-    invariant page.recording == recording and page.route == first_route
     invariant every aside in page.asides {
       @notes.get(:aside(recording.place, aside.text)) == aside.route
     }
@@ -119,12 +118,6 @@ fn Notebook.page(self, recording: Recording, first_route: [Button]) -> Page {
     invariant every outcome in page.outcomes {
       step = Step { from: recording.place, button: outcome.button, remark: outcome.remark }
       @notes.get(:outcome(step, outcome.to)) == outcome.route
-    }
-
-    invariant every seen, its_route in @notes {
-      if not _rest.has(seen) and place_of(seen) == recording.place and seen is not :recording(_) {
-        page.gives(seen, its_route)
-      }
     }
 
     match finding {
@@ -149,7 +142,6 @@ pub fn Notebook.pages(self) -> List<Page> {
 
   var pages = List<Page>()
   for finding, route in @notes {
-    invariant every page in pages { @is_copied_to(page) }
     invariant every recording: Recording {
       if @notes.has(:recording(recording)) and not _rest.has(:recording(recording)) {
         any page in pages { page.recording == recording }

@@ -53,7 +53,6 @@ fn replay(saved: SavedGame) -> Game {
 
   var game = Game.new()
   for at, call in saved.calls {
-    invariant game.calls.size == at
     invariant every played: Game {
       if is_record_of(saved, played) { game.calls == played.calls[..at] }
     }
@@ -72,10 +71,8 @@ fn replay_call(edit game: Game, errand: Errand, buttons: [Button]) {
   claim if is_one_call(buttons) { game.calls[last].buttons == buttons }
 
   game.ring(errand)
-  for at, button in buttons {
-    invariant game.calls.size == last + 1 and game.calls[..last] == old game.calls
+  for button in buttons {
     invariant game.calls[last].errand == errand
-    invariant if is_one_call(buttons) { game.calls[last].buttons == buttons[..at] }
 
     game.press(button)
   }
