@@ -33,6 +33,11 @@ fn state_folder() -> Path {
 }
 
 fn load(file: Path) -> Game {
+  // Only a missing file starts a new game, which would be saved over it.
+  claim if succeeds {
+    saving.decode returned _ or io.read failed io.Error { reason: :missing, .. }
+  }
+
   contents = io.read(file) catch e {
     if e.reason is :missing { return Game.new() }
     fail Failure { message: "can't read the notebook: {e}" }

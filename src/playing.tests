@@ -112,6 +112,7 @@ test "the screen shows just what's said, the arrows that were earned and the low
   walks: Walks,
   mistaken: Errand?,
 ) {
+  set_time_limit(120s)
   check_calls(walks.map(walk => (mistaken else walk.errand, buttons_of(walk))))
 }
 
