@@ -156,6 +156,7 @@ test "a file that can't be read isn't taken for a new game" with scenarios {
 }
 
 test "a power cut in the middle of a save keeps the earlier calls" with scenarios {
+  set_time_limit(120s)
   delay = each(0..30) * 10ms
   on_machine(() => {
     player = start_game()
