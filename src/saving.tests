@@ -22,9 +22,12 @@ test "a saved game is a list of calls" {
   expect decode(`{"edition":1,"calls":[{"errand":"pen","dialled":"21332"}]}`).best(:pen) == 5
 }
 
-test "keys that are saved after the end of a call are ignored" {
-  game = decode(`{"edition":1,"calls":[{"errand":"pen","dialled":"2133211"}]}`)
-  expect encode(game) == `{"edition":1,"calls":[{"errand":"pen","dialled":"21332"}]}`
+test "a file with keys after the end of a call is refused" {
+  // The first is 21332 with its third key damaged, which ends the call at a dead end.
+  dialled = each("21132", "2133211")
+  expect decode(
+    `{"edition":1,"calls":[{"errand":"pen","dialled":"` + dialled + `"}]}`
+  ) fails :damaged
 }
 
 test "a file that's cut short is refused, wherever it's cut" {
