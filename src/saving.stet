@@ -45,6 +45,9 @@ pub fn decode(contents: [u8]) -> Game {
 
 fn replay(saved: SavedGame) -> Game {
   claim if saved.edition != edition { fails }
+
+  // It accepts just what some game would be saved as, and leaves out no key.
+  claim if succeeds { is_record_of(saved, result) }
   claim every played: Game {
     if is_record_of(saved, played) { succeeds and result.calls == played.calls }
   }
