@@ -35,6 +35,6 @@
 - A call is saved within about a quarter of a second of each key. If that fails, play goes on with a
   warning, and quitting with it still unsaved exits with 1.
 - A second copy of the game on the same notebook is refused.
-- A saved file that's damaged, or from another edition of the menus, is refused and left alone. Keys
-  that it has after the end of a call are ignored, and damage that only changes one key or errand
-  into another isn't noticed.
+- A saved file that's damaged, or from another edition of the menus, is refused and left alone. That
+  includes one with keys after the end of a call. Damage that leaves calls which a player could have
+  made isn't noticed.

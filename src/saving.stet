@@ -71,12 +71,14 @@ fn replay_call(edit game: Game, errand: Errand, buttons: [Button]) {
   spec last = (old game.calls).size
   claim game.calls.size == last + 1 and game.calls[..last] == old game.calls
   claim game.calls[last].errand == errand
-  claim if is_one_call(buttons) { game.calls[last].buttons == buttons }
+  claim if is_one_call(buttons) { succeeds }
+  claim if succeeds { game.calls[last].buttons == buttons }
 
   game.ring(errand)
   for button in buttons {
     invariant game.calls[last].errand == errand
 
+    if game.calls[game.calls.size - 1].is_over() { fail Unreadable.damaged }
     game.press(button)
   }
 }

@@ -5,11 +5,22 @@ import fcntl, json, os, pty, random, select, struct, subprocess, termios, time
 CALLS = 20_000
 FILE = "state/reach-a-human-being/calls.json"
 
+# A save can't have keys after the end of a call, so each trip ends back at the main menu, and 9*
+# then makes the bank forget it.
+TRIPS = ["21**", "2311", "143", "1221*", "312**", "311**", "31231", "412**", "5111*", "0322", "631"]
+ENDINGS = ["", "211", "21332", "31233312", "1439385", "2313*123122*4303220"]
+
 rng = random.Random(1)
-calls = [
-    {"errand": "pen", "dialled": "".join(rng.choices("1112223334567890**", k=30))}
-    for _ in range(CALLS)
-]
+
+
+def wander():
+    keys = ""
+    while len(keys) < 30:
+        keys += rng.choice(["", "7", "8"]) + rng.choice(TRIPS) + "9*"
+    return keys + rng.choice(ENDINGS)
+
+
+calls = [{"errand": "pen", "dialled": wander()} for _ in range(CALLS)]
 calls.append({"errand": "pen", "dialled": "*" * 100_000})
 os.makedirs(os.path.dirname(FILE))
 with open(FILE, "w") as file:
