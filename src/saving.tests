@@ -46,6 +46,10 @@ test "anything else is refused" {
   expect decode(`{"edition":2,"calls":[]}`) fails :other_edition
 }
 
+test "a save from an edition with another errand isn't called damaged" {
+  expect decode(`{"edition":2,"calls":[{"errand":"loan","dialled":"21"}]}`) fails :other_edition
+}
+
 // Digests of the bank as each edition released it, starting with edition 1.
 data Release { wiring: Text, wording: Text }
 
