@@ -50,6 +50,19 @@ test "a save from an edition with another errand isn't called damaged" {
   expect decode(`{"edition":2,"calls":[{"errand":"loan","dialled":"21"}]}`) fails :other_edition
 }
 
+// Another edition may have other errands, keys or fields.
+test "a save is known by its edition, whatever else it holds" (
+  number: Int,
+  errand: Text,
+  dialled: Text,
+  others: List<Int>,
+) {
+  calls = `"calls":[{"errand":` + json.encode(errand) + `,"dialled":` + json.encode(dialled) + "}]"
+  rest = each(calls, `"calls":` + json.encode(others), `"calls":[],"seen":` + json.encode(others))
+  if number == edition { return }
+  expect decode("\{{rest},\"edition\":{number}}") fails :other_edition
+}
+
 // Digests of the bank as each edition released it, starting with edition 1.
 data Release { wiring: Text, wording: Text }
 
