@@ -39,8 +39,15 @@ fn record(game: Game) -> SavedGame {
 pub fn encode(game: Game) -> Text { json.encode(record(game)) }
 
 pub fn decode(contents: [u8]) -> Game {
-  saved = json.decode_saved<SavedGame>(contents) catch _ { fail Unreadable.damaged }
+  saved = json.decode_saved<SavedGame>(contents) catch _ { fail why_unreadable(contents) }
   replay(saved)
+}
+
+// Another edition may have errands or fields that this one doesn't, so only its number is read.
+fn why_unreadable(contents: [u8]) -> Unreadable {
+  document = json.parse(contents) catch _ { return :damaged }
+  number = document.root().at("edition").as_int() else return :damaged
+  if number == edition { :damaged } else { :other_edition }
 }
 
 fn replay(saved: SavedGame) -> Game {
