@@ -117,6 +117,11 @@ test "a long page scrolls, and the next one starts at its top" {
   expect screen_after(keys + page_down + up + up, short) == screen_after(keys + up + up, short)
 }
 
+test "Page Down doesn't skip a row of the notebook on a short screen" {
+  screens = ["", page_down, page_down + page_down].map(keys => screen_after("\rn{keys}", (80, 10)))
+  expect screens.any(screen => screen.contains("2 for exciting offers"))
+}
+
 test "the arrows choose an errand, and another errand's clerk is no help" {
   screen = screen_after("{down}\r21332")
   expect screen.contains("Unblock your card") and screen.contains("Doreen is ever so sorry")
