@@ -3,6 +3,7 @@ import ../eavesdropper { Entry, Played, Walks, play, play_everything, tidy }
 import ../places { Place }
 
 const down = "\x1b[B"
+const page_up = "\x1b[5~"
 const page_down = "\x1b[6~"
 
 // The notebook, open on a screen that's 80 columns wide.
@@ -102,6 +103,20 @@ test "every row of a full notebook can be scrolled to on an 80 by 24 screen" {
     var seen = short.after(turn).page
     for _ in 0..8 { seen += short.after(page_down).page }
     expect Set.of(seen) == Set.of(tall.after(turn).page)
+  }
+}
+
+// Four rows leave one for the page.
+test "Page Down passes every row of the main menu, and so does Page Up, at any height" {
+  played = play_everything()
+  whole = Set.of(open(played).after("").page)
+  for rows in 4..=30 {
+    var desk = open(played, rows)
+    for key in [page_down, page_up] {
+      var seen = Set.of(desk.after("").page)
+      for _ in 0..80 { seen.extend(desk.after(key).page) }
+      expect (rows, whole.difference(seen).keys()) == (rows, [])
+    }
   }
 }
 
