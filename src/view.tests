@@ -113,7 +113,7 @@ test "a long page scrolls, and the next one starts at its top" {
   keys = "\r132r13n"
   short = (80, 7)
   expect not screen_after(keys, short).contains("to go back")
-  expect screen_after(keys + page_down, short).contains("to go back")
+  expect screen_after(keys + page_down + page_down, short).contains("to go back")
   expect screen_after(keys + page_down + up + up, short) == screen_after(keys + up + up, short)
 }
 

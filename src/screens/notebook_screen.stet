@@ -38,9 +38,17 @@ pub fn show(book: Notebook, edit reading: Reading) {
     return
   }
 
+  ui.with_size((_, rows) => spread(pages, edit reading, rows))
+}
+
+// The list of pages, beside the one that's selected.
+fn spread(pages: [Page], edit reading: Reading, rows: Size) {
+  // A step is never more than the rows inside the page's border, or some would be skipped.
+  step = (rows - 2).clamp(1, rows_per_scroll)
+
   // These come before the list, which would otherwise take the same keys.
-  if ui.is_pressed(:page_down, help: "read on") { ui.scroll_by("page", rows_per_scroll) }
-  if ui.is_pressed(:page_up, help: "read back") { ui.scroll_by("page", -rows_per_scroll) }
+  if ui.is_pressed(:page_down, help: "read on") { ui.scroll_by("page", step) }
+  if ui.is_pressed(:page_up, help: "read back") { ui.scroll_by("page", -step) }
 
   ui.row(() => {
     ui.panel(pages.size.with_noun("page", "pages"), width: :fixed(index_width), () => {
