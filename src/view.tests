@@ -122,6 +122,10 @@ test "Page Down doesn't skip a row of the notebook on a short screen" {
   expect screens.any(screen => screen.contains("2 for exciting offers"))
 }
 
+test "a redial starts the greeting from its top" {
+  expect screen_after("\r{page_down}r", (80, 10)).contains("Thank you for calling")
+}
+
 test "the arrows choose an errand, and another errand's clerk is no help" {
   screen = screen_after("{down}\r21332")
   expect screen.contains("Unblock your card") and screen.contains("Doreen is ever so sorry")
