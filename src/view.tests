@@ -126,6 +126,14 @@ test "a redial starts the greeting from its top" {
   expect screen_after("\r{page_down}r", (80, 10)).contains("Thank you for calling")
 }
 
+test "a call's menu scrolls, and each new reply starts at its top" {
+  short = (80, 8)
+  before = "\r" + each("", "1", "7", "r", "13")
+  key = each("1", "7", "*", "r")
+  expect screen_after(before + page_down, short) != screen_after(before, short)
+  expect screen_after(before + page_down + key, short) == screen_after(before + key, short)
+}
+
 test "the arrows choose an errand, and another errand's clerk is no help" {
   screen = screen_after("{down}\r21332")
   expect screen.contains("Unblock your card") and screen.contains("Doreen is ever so sorry")
