@@ -3,6 +3,7 @@ import extra/term_ui as ui
 import extra/tui { Run }
 import ../app { App }
 import ../call { Call }
+import ../game { Game }
 import ../keypad { Button }
 import ../notebook { Notebook }
 import ../switchboard { Recording }
@@ -15,7 +16,7 @@ pub fn show(edit app: App) {
     ui.label("call {app.game.calls_about(call.errand)}", style: styles.faint)
   })
 
-  earpiece(call, app.game.notebook, app.par())
+  earpiece(call, app.game, app.par())
   display(call, app.par())
 
   if not call.is_over() {
@@ -34,20 +35,20 @@ pub fn show(edit app: App) {
   if ui.is_pressed(:escape, help: "hang up") { app.hang_up() }
 }
 
-fn earpiece(call: Call, book: Notebook, par: Size) {
+fn earpiece(call: Call, game: Game, par: Size) {
   heard = call.heard()
   place = heard.recording.place
   title = "{place.department.title}: {place.title}"
   ui.panel(title, padding: (1, 0), border_style: styles.of_department(place.department), () => {
-    // A new name for each button, so that each reply starts at its top on a small screen.
-    ui.scroll("reply {call.buttons.size}", takes_focus: false, () => ui.column(gap: 1, () => {
+    // A new name for each call and button, so that each reply starts at its top on a small screen.
+    ui.scroll("reply {game.progress()}", takes_focus: false, () => ui.column(gap: 1, () => {
       if heard.step is some(step) and not step.remark.is_empty() {
         ui.text(step.remark, style: styles.remark)
       }
 
       ui.text(([heard.recording.speech] + heard.asides).join(" "))
       match place.kind {
-        :menu => prompts(heard.recording, book)
+        :menu => prompts(heard.recording, game.notebook)
         :clerk if call.is_success() => victory(call, par)
         :clerk =>
           line_dead("You explain. {place.title} is ever so sorry, but it's somebody else's job.")
