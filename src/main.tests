@@ -183,6 +183,19 @@ test "a full disk gets a warning, until a save succeeds" with scenarios {
   })
 }
 
+test "the warning says why, even after a path as long as the usual one" with scenarios {
+  scenarios.run(main, autostart: false, settings: ["HOME=/home/somebody"], () => {
+    player = start_game()
+    set_disk_fault(:full)
+    press(player, "\r13", "Not saved")
+    expect screen(player).words().list().join(" ").contains("the disk is full")
+
+    set_disk_fault(:ok)
+    wait(1s)
+    expect read_file("/home/somebody/.local/{notebook_file}") == saved_as(["13"])
+  })
+}
+
 test "quitting with the notebook unsaved is a failure" with scenarios {
   on_machine(() => {
     player = start_game()
