@@ -22,7 +22,7 @@ pub fn show(edit app: App) {
       if ui.is_pressed(:char('q'), help: "quit") { ui.quit() }
     }
 
-    if app.warning is some(warning) { ui.label(warning, style: ui.theme().error) }
+    if app.warning is some(warning) { ui.text(warning, style: ui.theme().error) }
     if app.hints_shown == 0 { ui.key_help() } else { ui.label("") }
   })
 
