@@ -40,6 +40,10 @@ test "Enter rings the bank, and digits move through its menus" {
 
 test "Backspace is the star button" { expect screen_after("\r13\x7f") == screen_after("\r13*") }
 
+test "Backspace goes back on a terminal that sends it as Ctrl-H" {
+  expect screen_after("\r13\x08") == screen_after("\r13*")
+}
+
 test "an option says where it led only once it's been tried" {
   expect row_with(screen_after("\r"), "exciting") == "2 for exciting offers"
   expect row_with(screen_after("\r2r"), "exciting") == "2 for exciting offers → Exciting offers"
