@@ -77,6 +77,12 @@ const down = "\x1b[B"
 const up = "\x1b[A"
 const page_down = "\x1b[6~"
 
+test "a key does the same on every screen, whichever way the terminal sends it" {
+  (usual, other) = each(("\x7f", "\x08"), (up, "\x1bOA"), (down, "\x1bOB"), ("\r", "\x1bOM"))
+  before = each(down, "\r13", "\r211", "\r21332", "\r13n{up}", "\r13nwine", "\r13h")
+  expect screen_after(before + other) == screen_after(before + usual)
+}
+
 test "the notebook is blank before the first call" {
   expect screen_after("n").contains("It's blank")
 }
