@@ -24,7 +24,8 @@ pub fn show(edit app: App) {
       if ui.is_pressed(:char(button.symbol)) { app.game.press(button) }
     }
 
-    if ui.is_pressed(:backspace) { app.game.press(:star) }
+    // Some terminals send Backspace as Ctrl-H.
+    if ui.is_pressed(:backspace) or ui.is_pressed(:char('h'), mods: :ctrl) { app.game.press(:star) }
   } else if call.is_success() {
     if ui.is_pressed(:enter, help: "carry on") { app.hang_up() }
   } else if ui.is_pressed(:enter) {
