@@ -106,6 +106,11 @@ test "typing searches, even with the letters and digits that are shortcuts elsew
   expect screen_after("\r13nqr2\x1b") == screen_after("\r13")
 }
 
+test "a page is found by its heading or an option, typed as it's shown" {
+  query = each("Sales: The Platinum offer", "3 to be pestered")
+  expect screen_after("\r132n{query}").contains("Imagine a card")
+}
+
 test "a menu that hasn't been heard can't be found" {
   expect screen_after("\r13ntrolley").contains("You haven't heard")
   expect screen_after("\r132ntrolley").contains("Sales: The Platinum offer")
