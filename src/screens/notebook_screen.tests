@@ -148,6 +148,37 @@ test "each word that the bank can say finds just the pages that have it" {
   }
 }
 
+// The notebook's own remarks are on nearly every page, so a search passes over them.
+fn without_annotations(page: Str) -> Text {
+  var text = ""
+  for at, piece in page.split_text("[dial ").list() {
+    text.add(if at == 0 { piece } else { piece.cut(']').1 else panic("a route isn't closed") })
+  }
+
+  for remark in ["It added:", "(not tried)", "(not read out)", "did nothing.", "→"] {
+    text = text.replace(remark, " ")
+  }
+
+  text
+}
+
+fn check_found_as_drawn(played: Played) {
+  var desk = open(played)
+  for at, place in played.places() {
+    shown = desk.after(if at == 0 { "" } else { down })
+    found = played.game.notebook.search("{shown.title} {without_annotations(shown.page.join(" "))}")
+    expect (place, found.any(page => page.recording.place == place)) == (place, true)
+  }
+}
+
+test "a page is found by all that's drawn on it" (walks: Walks) {
+  check_found_as_drawn(play(walks))
+}
+
+test "each page of a full notebook is found by all that's drawn on it" {
+  check_found_as_drawn(play_everything())
+}
+
 // Picks the end of a word. It may be from a call that the player hasn't made.
 data Term { at: u16, skipped: u8, is_shouted: Bool }
 type Terms = List<Term> where it.size <= 3
