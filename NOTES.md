@@ -29,7 +29,8 @@
 - Some options aren't read out. Each has a clue somewhere else, and the notebook lists one only once
   it's been tried.
 - Of the routes after which a note has been heard, the notebook gives the shortest.
-- A search finds the pages that have all of its words, in any order or case, even inside a word.
+- A search finds the pages that have all of its words, in any order or case, even inside a word. It
+  passes over the notebook's own annotations, such as "[dial 132]" and "(not tried)".
 - Hints and the errands' own stories aren't in the notebook.
 - Quitting hangs up. What was heard on that call is kept.
 - A call is saved within about a quarter of a second of each key. If that fails, play goes on with a

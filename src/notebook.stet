@@ -190,12 +190,15 @@ pub fn Notebook.destinations(self, from: Place, button: Button) -> List<Place> {
   places
 }
 
+// It leaves out the routes, or a search for "dial" or an extension's number would drown in them.
 fn Page.searchable_text(self) -> Text {
-  place = @recording.place
-  var parts: List<Text> = [place.title, place.department.title, @recording.speech]
-  for prompt in @recording.prompts { parts.push(prompt.label) }
+  var parts: List<Text> = [@recording.place.heading(), @recording.speech]
+  for prompt in @recording.prompts { parts.push("{prompt.button.symbol} {prompt.label}") }
   for aside in @asides { parts.push(aside.text) }
-  for outcome in @outcomes { parts.push("{outcome.remark} {outcome.to.title}") }
+  for outcome in @outcomes {
+    parts.push("{outcome.button.symbol} {outcome.remark} {outcome.to.title}")
+  }
+
   unicode.lower(parts.join(" "))
 }
 

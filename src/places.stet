@@ -69,3 +69,6 @@ pub table Place   | department: Department | kind: Kind | title: Str {
   estates         | :legal                 | :menu      | "The late customer"
   morwenna        | :legal                 | :clerk     | "Morwenna"
 }
+
+// What a place is called on the screen, and in a search.
+pub fn Place.heading(self) -> Text { "{@department.title}: {@title}" }

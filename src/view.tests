@@ -111,6 +111,11 @@ test "a page is found by its heading or an option, typed as it's shown" {
   expect screen_after("\r132n{query}").contains("Imagine a card")
 }
 
+test "a search for a key finds an option that isn't read out only once it's been tried" {
+  expect screen_after("\rn9").contains("You haven't heard")
+  expect screen_after("\r9n9").contains("9 (not read out)")
+}
+
 test "a menu that hasn't been heard can't be found" {
   expect screen_after("\r13ntrolley").contains("You haven't heard")
   expect screen_after("\r132ntrolley").contains("Sales: The Platinum offer")

@@ -39,7 +39,7 @@ pub fn show(edit app: App) {
 fn earpiece(call: Call, game: Game, par: Size) {
   heard = call.heard()
   place = heard.recording.place
-  title = "{place.department.title}: {place.title}"
+  title = place.heading()
   ui.panel(title, padding: (1, 0), border_style: styles.of_department(place.department), () => {
     // A new name for each call and button, so that each reply starts at its top on a small screen.
     ui.scroll("reply {game.progress()}", takes_focus: false, () => ui.column(gap: 1, () => {

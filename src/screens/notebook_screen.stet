@@ -72,7 +72,7 @@ fn spread(pages: [Page], edit reading: Reading, rows: Size) {
 
 fn sheet(page: Page, query: Str) {
   place = page.recording.place
-  title = "{place.department.title}: {place.title}"
+  title = place.heading()
   border_style = styles.of_department(place.department)
   ui.panel(title, width: :fill, padding: (1, 0), border_style: border_style, () => {
     ui.scroll("page", takes_focus: false, () => ui.column(gap: 1, () => {

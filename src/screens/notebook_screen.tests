@@ -120,16 +120,20 @@ test "Page Down passes every row of the main menu, and so does Page Up, at any h
   }
 }
 
-// The bank's words and names that belong on each page, in lower case.
+// The bank's words, names and keys that belong on each page, in lower case.
 fn searchable(played: Played) -> Map<Place, Text> {
   Map.of(played.places(), place => {
-    var parts = Set.of<Text>([place.title, place.department.title])
+    var parts = Set.of<Text>([place.title, "{place.department.title}:"])
     for entry in played.arrivals_at(place) {
       parts.add(entry.heard.recording.speech)
       parts.extend(entry.heard.asides + entry.heard.recording.prompts.map(prompt => prompt.label))
+      parts.extend(entry.heard.recording.prompts.map(prompt => "{prompt.button.symbol}"))
     }
 
-    for entry in played.presses_at(place) { parts.extend([remark(entry), entry.place().title]) }
+    for entry in played.presses_at(place) {
+      parts.extend([keypad.spell(entry.dialled.last_items(1)), remark(entry), entry.place().title])
+    }
+
     (place, parts.keys().join(" ").lower_ascii())
   })
 }
