@@ -33,9 +33,9 @@ fn state_folder() -> Path {
 }
 
 fn load(file: Path) -> Game {
-  // Only a missing file starts a new game, which would be saved over it.
+  // It's the game that was in the file. Only a missing file starts a new one.
   claim if succeeds {
-    saving.decode returned _ or io.read failed io.Error { reason: :missing, .. }
+    saving.decode returned result or io.read failed io.Error { reason: :missing, .. }
   }
 
   contents = io.read(file) catch e {
@@ -119,7 +119,10 @@ fn run() -> ui.Ending {
 }
 
 fn main() -> u8 {
-  // Nothing is saved by a second copy, or over a file that was refused.
+  // The lock is taken before the file is read, or another copy could add to it in between.
+  claim before io.read(_, _) { io.lock returned _ }
+
+  // Nothing is saved before that, or over a file that was refused.
   claim before io.save(_, _) { io.lock returned _ }
   claim before io.save(_, _) { load returned _ }
 
