@@ -69,6 +69,15 @@ const scripts: List<Script> = Place.all.map(place => written_for(place))
 
 pub fn script_at(place: Place) -> read Script { scripts[Int(place)] }
 
+const do_only_menus_have_options: Bool =
+  Place.all.all(place => place.kind is :menu or script_at(place).options.is_empty())
+
+pub proof fn only_menus_have_options(place: Place) {
+  claim place.kind is :menu or script_at(place).options.is_empty()
+
+  prove do_only_menus_have_options
+}
+
 test "a menu has a way back and uses no button twice, and nowhere else has options" {
   place = each(Place.all)
   buttons = script_at(place).options.map(option => option.button)

@@ -1,5 +1,5 @@
 // One telephone call, from the first ring.
-import ./errands { Errand }
+import ./errands { Errand, Pars }
 import ./keypad { Button }
 import ./places { Place }
 import ./switchboard { Heard, Line, destination, heard_after }
@@ -58,4 +58,14 @@ pub fn Call.heard(self) -> Heard {
 
   last = @buttons.last() else return switchboard.greeting()
   @previous.reply_to(last)
+}
+
+// A route that makes par can be dialled to its end, since it meets no dead end or other clerk.
+pub proof fn par_takes_one_call(pars: Pars, errand: Errand, buttons: [Button]) {
+  require destination(buttons).place == errand.clerk and buttons.size == pars.of_errand(errand)
+  claim is_one_call(buttons)
+
+  prove every count in 0..buttons.size { destination(buttons[..count]).place.kind == :menu } by {
+    if destination(buttons[..count]).place.kind != :menu { switchboard.stays_over(buttons, count) }
+  }
 }

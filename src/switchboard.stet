@@ -45,6 +45,18 @@ pub spec fn destination(buttons: [Button]) -> Line {
   destination(buttons[..buttons.size - 1]).after(last)
 }
 
+// Once a call is over, no more buttons take it anywhere.
+pub proof fn stays_over(buttons: [Button], count: Int) {
+  require 0 <= count <= buttons.size and destination(buttons[..count]).place.kind != :menu
+  claim destination(buttons) == destination(buttons[..count])
+
+  if count < buttons.size {
+    stays_over(buttons[..buttons.size - 1], count)
+    prove buttons[..buttons.size - 1][..count] == buttons[..count]
+    bank.only_menus_have_options(destination(buttons[..count]).place)
+  }
+}
+
 pub fn dial(buttons: [Button]) -> Line {
   claim result == destination(buttons)
 
