@@ -1,6 +1,6 @@
 // The state of the interface, and what the player can do to it.
 import ./call { Call }
-import ./errands { Errand, Pars }
+import ./errands { Errand }
 import ./game { Game }
 import ./hints
 
@@ -11,7 +11,6 @@ pub data Reading { query: Text = "", selected: Size = 0 }
 
 pub data App {
   game: Game,
-  pars: Pars,
   errand: Errand,
   screen: Screen = :errands,
   reading: Reading? = none,
@@ -25,10 +24,10 @@ fn first_to_do(game: Game) -> Errand? {
 
 pub fn App.new(take game: Game) -> App {
   errand = first_to_do(game) else :pen
-  App { game, pars: Pars.work_out(), errand }
+  App { game, errand }
 }
 
-pub fn App.par(self) -> Size { @pars.of_errand(@errand) }
+pub fn App.par(self) -> Size { errands.pars.of_errand(@errand) }
 
 pub fn App.latest_call(self) -> read Call { @game.calls.last() else panic("nobody has rung yet") }
 

@@ -19,7 +19,7 @@ pub table Errand | clerk: Place | title: Str {
 
 pub Errand is Json
 
-// The par of each errand. The search takes a moment, so the program does it once, as it starts.
+// The par of each errand.
 pub type Pars { fewest: Map<Place, Size> }
   claim every errand: Errand { @fewest.has(errand.clerk) }
   claim every place, count in @fewest { is_reached_in(place, count) }
@@ -27,7 +27,16 @@ pub type Pars { fewest: Map<Place, Size> }
     @fewest.get(destination(buttons).place) is some(count) and count <= buttons.size
   }
 
-pub fn Pars.work_out() -> Pars {
+// The build runs the search, so a bank in which an errand has no route can't be built.
+pub const pars = Pars.work_out()
+
+pub proof fn has_a_route(errand: Errand) {
+  claim any buttons: [Button] { destination(buttons).place == errand.clerk }
+
+  prove is_reached_in(errand.clerk, pars.of_errand(errand))
+}
+
+fn Pars.work_out() -> Pars {
   fewest = routes.fewest_buttons()
   if not Errand.all.all(errand => fewest.has(errand.clerk)) { panic("an errand has no route") }
   Pars { fewest }

@@ -55,7 +55,7 @@ fn errand_list(edit app: App) {
 }
 
 fn cell(app: App, errand: Errand, column: Size) {
-  par = app.pars.of_errand(errand)
+  par = errands.pars.of_errand(errand)
   match (column, app.game.best(errand)) {
     (0, _) => ui.label(errand.title)
     (1, _) => ui.label("{app.game.calls_about(errand)}", align: :right)
