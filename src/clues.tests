@@ -166,3 +166,154 @@ test "doing as the neighbour says reaches the errand's clerk" {
   call = if errand == :name { follow_the_directory(typing_pool) } else { ring(choices) }
   expect call.place() == errand.clerk
 }
+
+// A hint or a clerk says these words. If they're true, each list of options leads to its place.
+data Tip { words: Text, trials: List<(List<Str>, Place)> }
+
+const unblock: List<Str> = ["everyday", "cards", "blocked"]
+const knock: List<Str> = ["branch", "speak"]
+const opt_out: List<Str> = ["small print", "marketing", "decline", "go back"]
+const leave_upset: List<Str> = ["how we're doing", "other", "worse", "close your account", "huff"]
+const die: List<Str> = ["death", "it is you"]
+const be_global: List<Str> = ["offers", "business", "a business", "go global", "go back"]
+const to_main: List<Str> = ["go back", "go back"]
+
+const tip_offs = [
+  Tip {
+    words: "Try the branch. If they fob you off, don't hang up. Try it again on the same call",
+    trials: [(["everyday"] + knock + ["pestered later"] + knock, :doreen)],
+  },
+  Tip {
+    words: "Listen to Security's tips before you answer its questions",
+    trials: [(["Security", "tips", "go back"] + be_verified[1..], :cleared)],
+  },
+  Tip {
+    words: "Security forgets you if you go back, or if you ask for the main menu",
+    trials: [
+      (be_verified + to_main + unblock, :security),
+      (be_verified + ["main menu"] + unblock, :security),
+    ],
+  },
+  Tip {
+    words: "never go back if you can go sideways",
+    trials: [(be_verified + ["your rights", "go back"] + unblock, :raj)],
+  },
+  Tip {
+    words: "The office is only ever shut in this country",
+    trials: [(["everyday", "accounts", "address"], :office_closed)],
+  },
+  Tip {
+    words: "Once you're abroad, the main menu won't let you into everyday banking",
+    trials: [(be_abroad + to_main + ["everyday"], :international)],
+  },
+  Tip {
+    words: "Tell it you're abroad and it's a different bank altogether",
+    trials: [(be_abroad + ["go back", "foreign money", "pounds"], :overseas)],
+  },
+  Tip {
+    words: "Or have a word with Hugh",
+    trials: [(be_abroad + to_main + ["human being", "dress", "address"], :ingrid)],
+  },
+  Tip {
+    words: "Names are on the old computer, which only likes old telephones. Ask for help with yours",
+    trials: [(old_computer + ["EXTENSION"], :legacy)],
+  },
+  Tip {
+    words: "You'd need a telephone with a dial, or to say that you had one",
+    trials: [(rotary + old_computer + ["EXTENSION"], :extension)],
+  },
+  Tip {
+    words: "Read the directory and the notices on one call, and dial on another. Going back wipes it",
+    trials: [
+      (rotary + old_computer + ["DIRECTORY", "go back", "EXTENSION"], :legacy),
+      (rotary + old_computer + ["NOTICES", "go back", "EXTENSION"], :legacy),
+    ],
+  },
+  Tip {
+    words: "come down here and press star, and it's gone",
+    trials: [
+      (["offers", "today's"] + to_main + old_computer + ["go back", "everyday"] + knock, :offer),
+    ],
+  },
+  Tip {
+    words: "Try closing your account. You'll need Legal to stop them playing the offer",
+    trials: [
+      (["everyday", "accounts", "close"], :offer),
+      (opt_out + ["everyday", "accounts", "close"], :retention),
+    ],
+  },
+  Tip {
+    words: "Retention wants a huff on file, and it won't believe you if you've heard the offer",
+    trials: [
+      (opt_out + ["everyday", "accounts", "close", "huff"], :feelings),
+      (["offers", "today's"] + to_main + opt_out + leave_upset, :sales),
+    ],
+  },
+  Tip {
+    words: "You can't appeal a death until you've reported it, and there are things to do first",
+    trials: [
+      (["small print"] + die + ["appeal"], :terms),
+      (accept_terms + die + ["appeal"], :estates),
+    ],
+  },
+  Tip {
+    words: "The terms undo Security, and the dead can't pass Security",
+    trials: [(["small print"] + die + ["haunt", "Security", "you are you"], :estates)],
+  },
+  Tip {
+    words: "Security has a side door into Legal. And never accept the terms while you're somebody",
+    trials: [(be_verified + ["your rights"] + accept_terms[1..] + die + ["appeal"], :estates)],
+  },
+  Tip {
+    words: "They only change money back for someone who's been abroad and come home",
+    trials: [(["travel", "foreign money", "pounds"], :currency)],
+  },
+  Tip {
+    words: "Customs wants you to have goods. Sales gives some to every business",
+    trials: [(be_global + be_abroad[1..] + ["come home", "goods"], :international)],
+  },
+  Tip {
+    words: "Customs won't let you home empty-handed",
+    trials: [
+      (be_abroad + ["come home", "goods"], :overseas),
+      (be_abroad + ["come home", "nothing"], :fraud),
+    ],
+  },
+  // What Hugh and the terms then say is tested above.
+  Tip {
+    words: "Listen to the terms, right to the end. And Hugh keeps count for you",
+    trials: [(accept_terms[..3], :more_terms)],
+  },
+  Tip {
+    words: "Each department remembers one thing that makes you its problem. You need all six at once",
+    trials: [(rotary + ["human being"], :hugh)],
+  },
+  Tip {
+    words: "Zero is supposed to ring her. There's something about it at the back of the terms",
+    trials: [(["human being"], :hugh), (accept_terms[..3], :more_terms)],
+  },
+]
+
+test "what the neighbour and the clerks let slip is true when it's tried" {
+  tip = each(tip_offs)
+  for (choices, place) in tip.trials { expect ring(choices).place() == place }
+}
+
+test "each hint and each clerk's gossip is tried, in the words that are really said" {
+  // Beryl is the last, and has nothing to give away.
+  gossip = Errand.all
+    .filter(errand => errand.clerk != :beryl)
+    .map(errand => bank.script_at(errand.clerk).speech)
+  said = gossip + Errand.all.flat_map(errand => hints.about(errand))
+  tried = tip_offs.map(tip => tip.words) + Errand.all.map(errand => advice(errand).words)
+  expect tried.filter(words => not said.any(text => text.contains(words))) == []
+  expect said.filter(text => not tried.any(words => text.contains(words))) == []
+}
+
+test "the choir's option makes par for Stan, as the neighbour says" {
+  expect hints.about(:name).any(hint => hint.contains("For par, stay on hold until the choir"))
+  at_legacy = dialling(ring(rotary), follow_the_choir().buttons)
+  extension = follow_the_directory(typing_pool).buttons.last_items(2)
+  call = dialling(choosing(at_legacy, ["EXTENSION"]), extension)
+  expect call.place() == :stan and call.buttons.size == errands.pars.of_errand(:name)
+}
