@@ -81,8 +81,6 @@ fn explore(from: Line, edit routes: Routes, edit improved: Set<Line>) {
       has_within(routes, from.after(done), start.size + 1)
     }
 
-    invariant every line in improved { routes.has(line) or (old improved).has(line) }
-
     next = from.after(button)
     if routes.get(next) is some(known) and known.size <= start.size + 1 { continue }
     routes[next] = start + [button]

@@ -63,6 +63,7 @@ fn replay(saved: SavedGame) -> Game {
 
   var game = Game.new()
   for at, call in saved.calls {
+    // The calls that have been replayed so far are those of the game that was saved.
     invariant every played: Game {
       if is_record_of(saved, played) { game.calls == played.calls[..at] }
     }

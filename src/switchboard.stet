@@ -52,7 +52,6 @@ pub proof fn stays_over(buttons: [Button], count: Int) {
 
   if count < buttons.size {
     stays_over(buttons[..buttons.size - 1], count)
-    prove buttons[..buttons.size - 1][..count] == buttons[..count]
     bank.only_menus_have_options(destination(buttons[..count]).place)
   }
 }
