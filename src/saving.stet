@@ -39,6 +39,9 @@ fn record(game: Game) -> SavedGame {
 pub fn encode(game: Game) -> Text { json.encode(record(game)) }
 
 pub fn decode(contents: [u8]) -> Game {
+  // No game is made up for a file that can't be read.
+  claim if succeeds { is_record_of(json.decode_saved<SavedGame>(contents), result) }
+
   saved = json.decode_saved<SavedGame>(contents) catch _ { fail why_unreadable(contents) }
   replay(saved)
 }
