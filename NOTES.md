@@ -2,22 +2,7 @@
 
 ## Open questions about the spec
 
-- It says "one simple errand" and also "every errand". This is read as one errand for each call,
-  out of several, all at the same bank. So one notebook serves them all.
-- It doesn't say whether the bank changes from one game to the next. It doesn't: the menus are
-  written by hand, so that each secret has a clue.
-- It doesn't say what a new edition does to an old notebook. Only the keys are saved, so an old save
-  is refused once a menu is rewired or says something new. That keeps rule 4 at the cost of rule 5.
-  A correction that tells the player nothing new, such as a typo, needn't be a new edition.
-  Saving the notes themselves would keep both rules, but their routes might no longer work.
-- It doesn't say whether rule 4 has to survive a hand edit or a failing disk. The save has no
-  checksum, so a 13 that becomes 23 loads, and shows menus that were never heard. A checksum would
-  refuse it, but would cost the whole notebook, and an older build couldn't read the new file.
-- It doesn't say what a search covers. It passes over the notebook's own annotations, so "not tried"
-  finds nothing. Searching them would find untried options, but "dial" would match nearly every page.
-- It doesn't say what happens if the notebook's folder is removed during play. The game warns that it
-  can't save, and doesn't make the folder again. The lock goes with the folder, so a second copy can
-  then start, and the two save over each other. The alternative is to stop at once.
+None.
 
 ## Rules that must always hold
 
@@ -28,22 +13,65 @@
 4. The notebook shows only what I've actually heard.
 5. Whatever I've heard is in the notebook, and stays there across calls and after I quit.
 6. An errand is done only when I've reached the one clerk who can help with it.
+7. Ringing back is just the same as redialling and pressing those keys myself: the same place, key
+   count, score, notes and save.
+8. Loose ends and Oddities give nothing away. They come only from what I've dialled and heard, never
+   from what the bank secretly remembers.
+9. An option is a loose end exactly when I've had it read out and never pressed it there.
 
 ## Other rules
 
+### Calls
+
+- Each call is about one errand, out of several at the same bank. One notebook serves them all.
+- The bank is the same in every game. Its menus are written by hand, so that each secret has a clue.
 - A score is the number of keys in one successful call. Going back counts, and so does a digit that
   isn't an option. Other calls, the notebook and hints cost nothing.
 - The errands can be done in any order, and again. A call counts only for the errand that it was
   made about, so reaching another errand's clerk ends the call and scores nothing.
+- The help line says that digits dial, until the call is over.
+
+### The notebook
+
+- It opens on Pages. Tab and Shift-Tab go round its three parts, keep the search, and select the
+  first entry. It shows the part, and how many of its entries match the search, or why there are none.
 - Some options aren't read out. Each has a clue somewhere else, and the notebook lists one only once
   it's been tried.
-- Of the routes after which a note has been heard, the notebook gives the shortest.
-- A search finds the pages that have all of its words, in any order or case, even inside a word. It
-  covers all that's on a page except the annotations, such as "[dial 132]" and "(not tried)".
+- Of the routes after which a note has been heard, the notebook gives the shortest, and the earliest
+  on a tie.
+- Loose ends include "to go back". Each gives the menu, the key, the label and the route of the
+  menu's page. They go in page order, and then 1 to 9, 0, *.
+- Oddities has an entry for each place that a key has led to from one menu, if there are two or more.
+  They go by page, by key, and then by which was first reached that way. Each gives the menu, the
+  key, any label, the place, the shortest route that ends with that press, and the evidence.
+- The evidence is what had happened earlier in the call every time that the key led there, less what
+  had happened before every press of that key at that menu. A thing that happened is a menu heard, or
+  a key pressed at a menu, even one that did nothing. Every press counts, whatever the errand, and so
+  do several in one call. Each thing is listed once, as it first comes on the entry's route.
+- A search finds the entries that have all of its words, in any order or case, even inside a word.
+- On a page, it covers everything but the annotations, such as "[dial 132]" and "(not tried)". In the
+  other parts, it covers the menu's heading, the key, the label and the name of the place that it led
+  to, but not that place's department, the route or the evidence.
+- Enter closes the notebook, hangs up, rings about the current errand and dials the selected entry's
+  route. A loose end's stops at its menu. With no entry, Enter does nothing.
+- Like a redial, ringing back stays on an errand that has just been done.
+- Every entry can be read in full at 80 by 24. With 20,000 saved calls, each part opens within a
+  second, and typing doesn't lag.
 - Hints and the errands' own stories aren't in the notebook.
+
+### The save
+
 - Quitting hangs up. What was heard on that call is kept.
 - A call is saved within about a quarter of a second of each key. If that fails, play goes on with a
   warning, and quitting with it still unsaved exits with 1.
 - A second copy of the game on the same notebook is refused.
+- If the notebook's folder is removed during play, the game warns that it can't save, and doesn't
+  make the folder again. The lock goes with the folder, so a second copy can then start, and the two
+  save over each other.
 - A saved file that's damaged, or from another edition of the menus, is refused and left alone. That
   includes one with keys after the end of a call.
+- Only the keys are saved, so rewiring a menu or having it say something new makes a new edition.
+  That keeps rule 4 at the cost of rule 5. A correction that tells the player nothing new, such as a
+  typo, needn't be a new edition.
+- The save has no checksum, and rule 4 needn't survive a hand edit or a failing disk. A 13 that
+  becomes 23 loads, and shows menus that were never heard.
