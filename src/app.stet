@@ -3,6 +3,7 @@ import ./call { Call }
 import ./errands { Errand }
 import ./game { Game }
 import ./hints
+import ./keypad { Button }
 
 pub type Screen = errands | call
 
@@ -34,6 +35,13 @@ pub fn App.latest_call(self) -> read Call { @game.calls.last() else panic("nobod
 pub fn App.ring(edit self) {
   @game.ring(@errand)
   @screen = :call
+}
+
+// Closes the notebook and redials. It doesn't use `hang_up`, which could change the errand.
+pub fn App.ring_back(edit self, route: [Button]) {
+  @reading = none
+  @ring()
+  for button in route { @game.press(button) }
 }
 
 // After a success, the next errand is selected.

@@ -118,6 +118,15 @@ test "a later run adds to the calls of an earlier one" with scenarios {
   })
 }
 
+test "a call that was rung back is saved like any other" with scenarios {
+  on_machine(() => {
+    player = start_game()
+    press(player, "\r1r412nselected days\r", "call 3")
+    wait(300ms)
+    expect read_file(notebook_file) == saved_as(["1", "412", "1"])
+  })
+}
+
 test "a second copy is refused, and the first carries on" with scenarios {
   on_machine(() => {
     first = start_game()

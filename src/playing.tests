@@ -11,14 +11,18 @@ import ./switchboard { Prompt }
 import ./tour
 import ./view
 
-const up = "\x1b[A"
-const down = "\x1b[B"
-const escape = "\x1b"
+pub const up = "\x1b[A"
+pub const down = "\x1b[B"
+pub const escape = "\x1b"
 
-data Player { app: App, session: ui.Session }
+pub data Player { app: App, session: ui.Session }
+
+pub fn Player.new(take game: Game = Game.new()) -> Player {
+  Player { app: App.new(game), session: ui.Session.new((80, 24)) }
+}
 
 // Types the keys, and returns the rows of the screen that aren't blank.
-fn Player.after(edit self, keys: Str) -> List<Text> {
+pub fn Player.after(edit self, keys: Str) -> List<Text> {
   @session.send_keys(keys, uses_alt: false)
   frame = @session.render((edit provider) => with ui.View = edit provider { view.show(edit @app) })
   frame.text().replace("─", "").lines().map(row => tidy(row)).filter(row => not row.is_empty())
@@ -82,7 +86,7 @@ fn expected_errand_row(errand: Errand, scores: [Size?]) -> Text {
 }
 
 fn check_calls(calls: [(Errand, List<Button>)]) {
-  var player = Player { app: App.new(Game.new()), session: ui.Session.new((80, 24)) }
+  var player = Player.new()
   var played = Played {}
   var scores = Map.of(Errand.all, errand => (errand, List<Size?>()))
   for (errand, buttons) in calls {

@@ -11,7 +11,8 @@ import ./styles
 const index_width = 25
 const rows_per_scroll = 8
 
-pub fn show(book: Notebook, edit reading: Reading) {
+// Returns the selected entry's route if the player has just asked to ring back.
+pub fn show(book: Notebook, edit reading: Reading) -> List<Button>? {
   ui.row(gap: 1, () => {
     ui.label("Notebook", style: styles.strong)
     _ = ui.text_input(
@@ -34,11 +35,17 @@ pub fn show(book: Notebook, edit reading: Reading) {
         }
       )
     })
-
-    return
+  } else {
+    ui.with_size((_, rows) => spread(pages, edit reading, rows))
   }
 
-  ui.with_size((_, rows) => spread(pages, edit reading, rows))
+  // An overlay gets Enter before the search box does, and so it's listed in the help line.
+  var route: List<Button>? = none
+  ui.overlay(:top_left, () => {
+    if ui.is_pressed(:enter, help: "ring back") { route = pages.get(reading.selected)?.route }
+  })
+
+  route
 }
 
 // The list of pages, beside the one that's selected.

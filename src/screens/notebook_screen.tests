@@ -19,8 +19,9 @@ data Shown { index: List<Text> = [], title: Text = "", page: List<Text> = [] }
 
 fn Desk.after(edit self, keys: Str) -> Shown {
   @session.send_keys(keys, uses_alt: false)
-  frame =
-    @session.render((edit provider) => with ui.View = edit provider { show(@book, edit @reading) })
+  frame = @session.render((edit provider) => with ui.View = edit provider {
+    _ = show(@book, edit @reading)
+  })
 
   var shown = Shown {}
   for row in frame.text().replace("┃", " ").replace("▌", " ").lines() {
