@@ -4,7 +4,7 @@ import ./errands { Errand }
 import ./game { Game }
 import ./keypad { Button }
 import ./places { Place }
-import ./switchboard { Heard, dial }
+import ./switchboard { Heard, Prompt, dial }
 import ./tour
 
 // A call that begins as the errand's solution does, so that generated calls get deep into the bank.
@@ -51,6 +51,16 @@ pub fn play(walks: [Walk]) -> Played {
   played
 }
 
+// Makes these calls, all about the pen.
+pub fn play_calls(calls: [Str]) -> Played {
+  var played = Played {}
+  for keys in calls {
+    played.make_call(:pen, keypad.parse(keys) else panic("not buttons"))
+  }
+
+  played
+}
+
 // Makes a call for each different thing that can be heard.
 pub fn play_everything() -> Played {
   var played = Played {}
@@ -71,6 +81,35 @@ pub fn Played.presses_at(self, place: Place) -> List<Entry> {
 // The places that have been heard, by department and then as they were found.
 pub fn Played.places(self) -> List<Place> {
   Set.of(@transcript.map(entry => entry.place())).keys().sorted_by(place => Int(place.department))
+}
+
+// The earliest of the entries with the fewest keys.
+fn shortest_route(entries: [Entry]) -> List<Button> {
+  entries.sorted_by(entry => entry.dialled.size)[0].dialled
+}
+
+fn Played.presses_of(self, place: Place, symbol: Char) -> List<Entry> {
+  @presses_at(place).filter(entry => entry.heard.step?.button.symbol == symbol)
+}
+
+const key_order = "1234567890*"
+
+// Each option that was read out and never pressed, with its menu and the way there.
+pub fn Played.untried(self) -> List<(Place, Prompt, List<Button>)> {
+  var untried = List<(Place, Prompt, List<Button>)>()
+  for place in @places() {
+    arrivals = @arrivals_at(place)
+    read_out = Set.of(arrivals.flat_map(entry => entry.heard.recording.prompts))
+    for symbol in key_order.chars {
+      for prompt in read_out {
+        if prompt.button.symbol == symbol and @presses_of(place, symbol).is_empty() {
+          untried.push((place, prompt, shortest_route(arrivals)))
+        }
+      }
+    }
+  }
+
+  untried
 }
 
 // Returns the words inside a row of a panel, with one space between each.

@@ -199,16 +199,18 @@ fn Page.searchable_text(self) -> Text {
     parts.push("{outcome.button.symbol} {outcome.remark} {outcome.to.title}")
   }
 
-  unicode.lower(parts.join(" "))
+  parts.join(" ")
 }
 
-// Returns the pages that have every word of the query, in any order and either case.
+// The rule for every search. The words may be in any order and either case, or inside other words.
+pub fn has_every_word(text: Str, query: Str) -> Bool {
+  lowered = unicode.lower(text)
+  unicode.lower(query).words().all(word => lowered.contains(word))
+}
+
+// Returns the pages that have every word of the query.
 pub fn Notebook.search(self, query: Str) -> List<Page> {
   claim every page in result { @is_copied_to(page) }
 
-  words = unicode.lower(query)
-  @pages().filter(page => {
-    text = page.searchable_text()
-    words.words().all(word => text.contains(word))
-  })
+  @pages().filter(page => has_every_word(page.searchable_text(), query))
 }
