@@ -4,11 +4,12 @@ import ./errands { Errand }
 import ./game { Game }
 import ./hints
 import ./keypad { Button }
+import ./parts { Part }
 
 pub type Screen = errands | call
 
-// The notebook, while it's open. `selected` is a position among the pages that match the query.
-pub data Reading { query: Text = "", selected: Size = 0 }
+// The notebook, while it's open. `selected` is a position among the entries that match the query.
+pub data Reading { part: Part = :pages, query: Text = "", selected: Size = 0 }
 
 pub data App {
   game: Game,

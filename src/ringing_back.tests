@@ -1,6 +1,7 @@
 // Presses Enter in the notebook, through the real keys.
 import ./eavesdropper { Walks, play }
 import ./keypad
+import ./parts { Part }
 import ./playing { Player, down, escape, up }
 import ./saving
 
@@ -18,18 +19,23 @@ fn check_same_as_by_hand(player: Player, start: Str, choice: Str, route: Str) {
 // Among the errands, in the middle of a call, at a dead end, and at a clerk.
 fn any_start() -> Text { up.repeat(8) + each(down, "\r412", "\r211", "\r21332") }
 
-test "ringing back is the same as redialling and pressing the keys" (walks: Walks, pick: u8) {
+test "ringing back is the same as redialling and pressing the keys" (
+  walks: Walks,
+  part: Part,
+  pick: u8,
+) {
   set_time_limit(120s)
   start = any_start()
   player = Player.new(play(walks).game)
   var reader = copy player
   _ = reader.after(start)
-  pages = reader.app.game.notebook.pages()
-  if pages.is_empty() { return }
+  entries = part.entries(reader.app.game, "")
+  if entries.is_empty() { return }
 
-  at = pick % pages.size
-  choice = up.repeat(pages.size) + down.repeat(at)
-  check_same_as_by_hand(player, start, choice, keypad.spell(pages[at].route))
+  // A whole turn of the parts selects the first page too.
+  at = pick % entries.size
+  choice = "\t".repeat(Part.all.size + Int(part)) + down.repeat(at)
+  check_same_as_by_hand(player, start, choice, keypad.spell(entries[at].route()))
 }
 
 test "ringing back is about the current errand, and not the one that found the page" {
@@ -56,11 +62,20 @@ test "ringing back hangs up first, so that the bank forgets" {
   expect player.app.game.calls.map(call => keypad.spell(call.buttons)) == ["1", "412", "1"]
 }
 
+test "a loose end stops at its menu, and is still one until its key is pressed" {
+  var player = Player.new()
+  rows = player.after("\r13n\tcards\r")
+  expect rows[..2] == ["Return a pen call 2", "╭ Customer Delight: Everyday banking ╮"]
+  expect rows.has("Dialled 1 1 key, par 5")
+  expect player.after("n\tcards").join(" ").contains("Everyday banking 1 for cards")
+  expect not player.after("{escape}1n\tcards").join(" ").contains("Everyday banking 1")
+}
+
 test "the main menu's page just rings" { check_same_as_by_hand(Player.new(), "\r13", up + up, "") }
 
 test "with no entry, Enter does nothing" {
   var player = Player.new()
-  rows = player.after(each("n", "\r13nzzz"))
+  rows = player.after(each("n", "\r13nzzz") + "\t".repeat(each(0..Part.all.size)))
   before = copy player.app
   expect player.after("\r") == rows and player.app == before
 }

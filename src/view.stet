@@ -9,9 +9,7 @@ import ./screens/notebook_screen
 pub fn show(edit app: App) {
   ui.column(height: :fill, padding: (1, 0), () => {
     if edit app.reading is some(reading) {
-      if notebook_screen.show(app.game.notebook, edit reading) is some(route) {
-        app.ring_back(route)
-      }
+      if notebook_screen.show(app.game, edit reading) is some(route) { app.ring_back(route) }
 
       if ui.is_pressed(:escape, help: "close") { app.reading = none }
     } else {

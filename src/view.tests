@@ -125,6 +125,40 @@ test "the words that were found are marked" {
   expect ui.highlighted_text(frame_after("\r13nWINE")).contains("wine")
 }
 
+const shift_tab = "\x1b[Z"
+
+test "the notebook opens on Pages, and Tab goes round the parts" {
+  (keys, title, count) = each(
+    ("", "Pages", "3 pages"),
+    ("\t", "Loose ends", "14 loose ends"),
+    ("\t\t", "Pages", "3 pages"),
+    (shift_tab, "Loose ends", "14 loose ends"),
+    ("\t\x1bn", "Pages", "3 pages"),
+  )
+
+  frame = frame_after("\r13n{keys}")
+  expect ui.highlighted_text(frame).lines()[0].trim() == title
+  expect frame.text().contains("╭ {count} ─")
+}
+
+test "another part keeps the search, and starts at its first entry" {
+  expect screen_after("\r13nbank\t") == screen_after("\r13n\tbank")
+  expect screen_after("\r13nbank\t").contains("╭ 4 loose ends ─")
+  expect screen_after("\r13n\t").contains("╭ Customer Delight: Main menu")
+  expect screen_after("\r13n\t{down}{shift_tab}") == screen_after("\r13n{up}{up}")
+}
+
+test "an empty part says why it's empty" {
+  expect screen_after("n\t").contains("It's blank") and screen_after("n\t").contains("0 loose ends")
+  expect screen_after("\r13n\tzzz").contains("No loose end matches your search.")
+}
+
+test "the notebook's help line names Tab and Enter, and fits" {
+  expect row_with(screen_after("\r13n"), "escape")
+    == "enter ring back tab switch pagedown read on pageup read back escape close"
+  expect row_with(screen_after("n"), "escape") == "enter ring back tab switch escape close"
+}
+
 test "buttons that did nothing share a line" {
   expect screen_after("\r1397n").contains("7 9 did nothing. What a wonderful choice!")
 }

@@ -1,30 +1,34 @@
 // Compares all that the notebook draws, word for word, with what an eavesdropper heard.
-import ../eavesdropper { Entry, Played, Walks, play, play_everything, tidy }
-import ../places { Place }
+import ../eavesdropper { Entry, Played, Walks, play, play_calls, play_everything, tidy }
+import ../tour
 
 const down = "\x1b[B"
 const page_up = "\x1b[5~"
 const page_down = "\x1b[6~"
 
 // The notebook, open on a screen that's 80 columns wide.
-data Desk { book: Notebook, session: ui.Session, reading: Reading = Reading {} }
+data Desk { game: Game, session: ui.Session, reading: Reading = Reading {} }
 
 // By default, the screen is so tall that nothing scrolls.
 fn open(played: Played, rows: Int = 80) -> Desk {
-  Desk { book: played.game.notebook, session: ui.Session.new((80, rows)) }
+  Desk { game: played.game, session: ui.Session.new((80, rows)) }
 }
 
 // What's in the two panels, without their borders or blank rows.
 data Shown { index: List<Text> = [], title: Text = "", page: List<Text> = [] }
 
-fn Desk.after(edit self, keys: Str) -> Shown {
+fn Desk.screen_after(edit self, keys: Str) -> Text {
   @session.send_keys(keys, uses_alt: false)
   frame = @session.render((edit provider) => with ui.View = edit provider {
-    _ = show(@book, edit @reading)
+    _ = show(@game, edit @reading)
   })
 
+  frame.text()
+}
+
+fn Desk.after(edit self, keys: Str) -> Shown {
   var shown = Shown {}
-  for row in frame.text().replace("┃", " ").replace("▌", " ").lines() {
+  for row in @screen_after(keys).replace("┃", " ").replace("▌", " ").lines() {
     if row.cut_text("╮╭") is (_, some(top)) { shown.title = tidy(top.cut_text("─").0) }
     if row.cut_text("││") is (left, some(right)) {
       if not tidy(left).is_empty() { shown.index.push(tidy(left)) }
@@ -211,4 +215,41 @@ test "a search shows its first match, whatever page was open" {
   var desk = open(play_everything())
   _ = desk.after(down.repeat(3))
   expect desk.after("huff").title == "Customer Delight: Your feelings"
+}
+
+// Types the keys, and returns the selected entry on one line.
+fn Desk.read_entry(edit self, keys: Str) -> Text {
+  shown = @after(keys)
+  "{shown.title} | {shown.page.join(" ")}"
+}
+
+fn route_text(route: [Button]) -> Text {
+  "Route: {if route.is_empty() { "just ring" } else { keypad.spell(route) }}"
+}
+
+fn check_loose_ends(played: Played) {
+  var desk = open(played, 24)
+  for at, (menu, prompt, route) in played.untried() {
+    heading = "{menu.department.title}: {menu.title}"
+    expect desk.read_entry(if at == 0 { "\t" } else { down })
+      == "{heading} | {prompt.button.symbol} {prompt.label} {route_text(route)}"
+  }
+}
+
+test "each loose end shows its menu, key, label and route" (walks: Walks) {
+  set_time_limit(120s)
+  check_loose_ends(play(walks))
+}
+
+test "the loose ends of every menu can be read in full at 80 by 24" {
+  var routes = Map<Place, Text>()
+  for line, route in tour.every_line() { _ = routes.get_or_insert(line.place, keypad.spell(route)) }
+
+  // An option that's used on the way to one menu is still a loose end on a call that stops short.
+  for _, route in routes { check_loose_ends(play_calls([route])) }
+}
+
+test "a notebook with no loose ends says so, whatever the search" {
+  var desk = open(play_everything())
+  expect desk.screen_after("\t" + each("", "zzz")).contains("You've pressed every option")
 }
