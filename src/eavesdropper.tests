@@ -40,7 +40,7 @@ pub fn Played.press(edit self, button: Button) {
   }
 }
 
-fn Played.make_call(edit self, errand: Errand, buttons: [Button]) {
+pub fn Played.make_call(edit self, errand: Errand, buttons: [Button]) {
   @ring(errand)
   for button in buttons { @press(button) }
 }
@@ -110,6 +110,54 @@ pub fn Played.untried(self) -> List<(Place, Prompt, List<Button>)> {
   }
 
   untried
+}
+
+// One of the places that a key has led to, when it has led to several.
+pub data Fork {
+  menu: Place,
+  symbol: Char,
+  label: Text?,
+  to: Place,
+  route: List<Button>,
+  evidence: List<Text>,
+}
+
+// What happened on a call before its last key, with each thing where it first comes.
+fn story_before(dialled: [Button]) -> List<Text> {
+  var story = Set<Text>()
+  for at, button in dialled {
+    menu = dial(dialled[..at]).place.title
+    story.add("heard {menu}")
+    if at < dialled.size - 1 { story.add("pressed {button.symbol} at {menu}") }
+  }
+
+  story.keys()
+}
+
+fn is_before_all(thing: Text, presses: [Entry]) -> Bool {
+  presses.all(entry => story_before(entry.dialled).has(thing))
+}
+
+pub fn Played.forks(self) -> List<Fork> {
+  var forks = List<Fork>()
+  for menu in @places() {
+    prompts = @arrivals_at(menu)[0].heard.recording.prompts
+    for symbol in key_order.chars {
+      presses = @presses_of(menu, symbol)
+      by_place = presses.group_by(entry => entry.place())
+      if by_place.size < 2 { continue }
+
+      for to, alike in by_place {
+        route = shortest_route(alike)
+        evidence = story_before(route)
+          .filter(thing => is_before_all(thing, alike) and not is_before_all(thing, presses))
+        label = prompts.first_where(prompt => prompt.button.symbol == symbol)?.label
+        forks.push(Fork { menu, symbol, label, to, route, evidence })
+      }
+    }
+  }
+
+  forks
 }
 
 // Returns the words inside a row of a panel, with one space between each.

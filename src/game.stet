@@ -1,5 +1,6 @@
 // All the calls that the player has made, and the notebook that they've filled.
 import ./call { Call }
+import ./casebook { Casebook, Move }
 import ./errands { Errand, Pars }
 import ./keypad { Button }
 import ./notebook { Finding, Notebook, is_part_of, place_of }
@@ -10,6 +11,7 @@ import ./switchboard { Step, destination, heard_after, is_added, is_as_written, 
 pub type Game {
   pub readonly calls: List<Call> = [],
   pub readonly notebook: Notebook = Notebook.new(),
+  pub readonly casebook: Casebook = Casebook.new(),
 }
   // Each note was really heard, on one of the player's calls, after the buttons that it gives.
   claim every finding, route in @notebook.notes {
@@ -122,6 +124,7 @@ pub fn Game.ring(edit self, errand: Errand) {
 
   call = Call.new(errand)
   @notebook.write(call.heard(), call.buttons)
+  @casebook.start_call(call.place())
   @calls.push(call)
 }
 
@@ -137,8 +140,12 @@ pub fn Game.press(edit self, button: Button) {
   claim @calls == old @calls or @progress().is_past((old self).progress())
 
   edit call = @calls[@calls.size - 1]
+  if call.is_over() { return }
+
+  from = call.place()
   call.press(button)
   @notebook.write(call.heard(), call.buttons)
+  @casebook.record(Move { from, button, to: call.place() }, call.buttons)
 }
 
 // The fewest buttons in which the player has done this errand, or none if it's still to do.

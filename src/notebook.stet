@@ -2,7 +2,7 @@
 import unicode
 import ./keypad { Button }
 import ./places { Place }
-import ./switchboard { Heard, Recording, Step }
+import ./switchboard { Heard, Prompt, Recording, Step }
 
 // One thing worth writing down.
 pub type Finding =
@@ -70,6 +70,10 @@ pub data Page {
   route: List<Button>,
   asides: List<Aside> = [],
   outcomes: List<Outcome> = [],
+}
+
+pub fn Page.prompt_for(self, button: Button) -> read Prompt? {
+  @recording.prompts.first_where(prompt => prompt.button == button)
 }
 
 // The place whose page a finding belongs on.

@@ -9,7 +9,6 @@ import ../loose_ends { LooseEnd }
 import ../notebook { Outcome, Page }
 import ../parts { Part }
 import ../places { Place }
-import ../switchboard { Prompt }
 import ./styles
 
 const rows_per_scroll = 8
@@ -169,17 +168,13 @@ fn page_notes(page: Page, query: Str) {
   })
 }
 
-fn prompt_for(page: Page, button: Button) -> read Prompt? {
-  page.recording.prompts.first_where(prompt => prompt.button == button)
-}
-
 fn is_dud(page: Page, outcome: Outcome) -> Bool {
-  outcome.to == page.recording.place and prompt_for(page, outcome.button) is none
+  outcome.to == page.recording.place and page.prompt_for(outcome.button) is none
 }
 
 // A button that wasn't read out is listed only once it's led somewhere.
 fn button_notes(page: Page, button: Button, query: Str) {
-  prompt = prompt_for(page, button)
+  prompt = page.prompt_for(button)
   outcomes = page.outcomes.filter(outcome => outcome.button == button and not is_dud(page, outcome))
   if prompt is none and outcomes.is_empty() { return }
 

@@ -1,0 +1,68 @@
+// What had happened before each press, summed up as the calls are made. It's told only the buttons
+// and the places that were heard, so it knows nothing of what the bank remembers.
+import ./keypad { Button }
+import ./places { Place }
+
+// Something that happened on a call.
+pub type Event = heard(Place) | pressed(menu: Place, button: Button)
+
+// A button that was pressed at a menu, and where it led.
+pub data Move { from: Place, button: Button, to: Place }
+
+// `route` is the shortest that ends with the move, and the earliest of those. `always_before` is
+// what had happened earlier in the call every time, in the order in which it comes on that route.
+pub data Case { route: List<Button>, always_before: List<Event> }
+
+// The cases are in the order in which their moves were first made.
+pub type Casebook {
+  pub readonly cases: Map<Move, Case> = Map(),
+  pub readonly this_call: Set<Event> = Set(),
+}
+
+pub fn Casebook.new() -> Casebook { Casebook {} }
+
+pub fn Casebook.start_call(edit self, place: Place) { @this_call = Set.of([Event.heard(place)]) }
+
+// `route` is all that's been dialled on this call, ending with the move's button.
+pub fn Casebook.record(edit self, move: Move, route: [Button]) {
+  if edit @cases.get(move) is some(known) {
+    if route.size < known.route.size {
+      known = Case {
+        route,
+        always_before: @this_call.keys().filter(event => known.always_before.has(event)),
+      }
+    } else {
+      known.always_before.retain(event => @this_call.has(event))
+    }
+  } else {
+    @cases[move] = Case { route, always_before: @this_call.keys() }
+  }
+
+  @this_call.add(:pressed(move.from, move.button))
+  @this_call.add(:heard(move.to))
+}
+
+fn Move.has_same_key(self, other: Move) -> Bool { @from == other.from and @button == other.button }
+
+// The same button at the same menu has also led somewhere else.
+pub fn Casebook.is_odd(self, move: Move) -> Bool {
+  @cases.any((other, _) => other.has_same_key(move) and other.to != move.to)
+}
+
+fn Casebook.is_before_every_press(self, event: Event, move: Move) -> Bool {
+  @cases.all((other, known) => not other.has_same_key(move) or known.always_before.has(event))
+}
+
+// What always came before this move, less what came before its button wherever that led.
+pub fn Casebook.evidence(self, move: Move) -> List<Event> {
+  require @cases.has(move)
+
+  @cases[move].always_before.filter(event => not @is_before_every_press(event, move))
+}
+
+pub fn Event.in_words(self) -> Text {
+  match self {
+    :heard(place) => "heard {place.title}"
+    :pressed(menu, button) => "pressed {button.symbol} at {menu.title}"
+  }
+}

@@ -1,0 +1,96 @@
+import ./eavesdropper { Fork, Played, Walks, play, play_calls, play_everything }
+import ./loose_ends
+import ./places { Place }
+import ./saving
+
+fn forks_in(played: Played) -> List<Fork> {
+  list(played.game.notebook, played.game.casebook).map(oddity => Fork {
+    menu: oddity.move.from,
+    symbol: oddity.move.button.symbol,
+    label: oddity.label,
+    to: oddity.move.to,
+    route: oddity.route,
+    evidence: oddity.evidence.map(event => event.in_words()),
+  })
+}
+
+fn summary(played: Played) -> List<Text> {
+  forks_in(played).map(fork => {
+    key = "{fork.symbol} at {fork.menu.title}"
+    "{key}, {fork.to.title}, {keypad.spell(fork.route)}: {fork.evidence.join("; ")}"
+  })
+}
+
+const offer_heard = "heard The Platinum offer; pressed 3 at The Platinum offer"
+const to_the_offer = "2 at Your local branch, The Platinum offer, 132: "
+
+test "a key that has led to one place isn't odd" { expect summary(play_calls(["13", "132"])) == [] }
+
+test "each place has what always came before it, less what came before them all" {
+  expect summary(play_calls(["132", "21332"])) == [
+    to_the_offer + "pressed 1 at Main menu",
+    "2 at Your local branch, Doreen, 21332: pressed 2 at Main menu; heard Exciting offers; "
+      + "pressed 1 at Exciting offers; {offer_heard}",
+  ]
+}
+
+test "a call about another errand narrows the evidence, and it all survives a save" {
+  var played = play_calls(["132", "21332"])
+  played.make_call(:card, [:one, :one, :three, :three, :three, :two])
+  expect summary(played)[1] == "2 at Your local branch, Doreen, 21332: {offer_heard}"
+
+  loaded = saving.decode(saving.encode(played.game))
+  expect list(loaded.notebook, loaded.casebook) == list(played.game.notebook, played.game.casebook)
+  expect loose_ends.list(loaded.notebook) == loose_ends.list(played.game.notebook)
+}
+
+test "several presses in one call all count" {
+  expect summary(play_calls(["132332"])) == [
+    to_the_offer,
+    "2 at Your local branch, Doreen, 132332: pressed 2 at Your local branch; {offer_heard}",
+  ]
+}
+
+test "evidence may be shared with another place, if it isn't shared with them all" {
+  played = play_calls(["522*132", "132", "21332"])
+  expect forks_in(played).map(fork => fork.to) == [:branch, :offer, :doreen]
+  expect summary(played)[1] == to_the_offer + "pressed 1 at Main menu"
+}
+
+test "a key that did nothing is evidence, and is listed once" {
+  expect summary(play_calls(["17732", "21332"]))[0]
+    .ends_with("17732: pressed 1 at Main menu; pressed 7 at Everyday banking")
+}
+
+test "the route is the earliest of the shortest, and the evidence comes in its order" {
+  expect summary(play_calls(["887132", "78132", "87132", "21332"]))[0]
+    .ends_with("78132: pressed 7 at Main menu; pressed 8 at Main menu; pressed 1 at Main menu")
+}
+
+test "a search covers the heading, key, label and place, but not the route or the evidence" {
+  game = play_calls(["132", "21332"]).game
+  (query, places) = each(
+    ("doreen", 1),
+    ("delight: BRANCH 2 cupboard", 2),
+    ("exciting", 0),
+    ("132", 0),
+    ("sales", 0),
+  )
+
+  found = list(game.notebook, game.casebook).filter(oddity => oddity.matches(query))
+  expect found.map(oddity => oddity.move.to) == [Place.offer, :doreen].last_items(places)
+}
+
+// Few generated calls happen to find an oddity, so these start them off with some.
+const openings: List<Text> = ["", "132332", "412**1", "522*132"]
+
+test "they're the ones that an eavesdropper would list" (walks: Walks, opening: u8) {
+  var played = play(walks)
+  played.make_call(:pen, keypad.parse(openings[opening % openings.size]) else panic("not buttons"))
+  expect forks_in(played) == played.forks()
+}
+
+test "a full notebook has the ones that an eavesdropper would list" {
+  played = play_everything()
+  expect forks_in(played) == played.forks() and played.forks().size > 30
+}
