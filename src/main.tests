@@ -127,6 +127,24 @@ test "a call that was rung back is saved like any other" with scenarios {
   })
 }
 
+test "the loose ends and the oddities are the same after a quit" with scenarios {
+  on_machine(() => {
+    first = start_game()
+    press(first, "\r132r21332\r\r113332n\t", "20 loose ends")
+    loose_ends = screen(first)
+    press(first, "\tdoreen", "1 oddity")
+    oddities = screen(first)
+    first.type_text("\x1bq")
+    expect first.wait_for_exit(10s) == 0
+
+    second = start_game()
+    press(second, "n\t", "20 loose ends")
+    expect screen(second) == loose_ends
+    press(second, "\tdoreen", "1 oddity")
+    expect screen(second) == oddities
+  })
+}
+
 test "a second copy is refused, and the first carries on" with scenarios {
   on_machine(() => {
     first = start_game()

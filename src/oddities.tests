@@ -81,6 +81,16 @@ test "a search covers the heading, key, label and place, but not the route or th
   expect found.map(oddity => oddity.move.to) == [Place.offer, :doreen].last_items(places)
 }
 
+// No hidden option in this bank leads to two places, so the casebook is told that one has.
+test "a key that wasn't read out has no label" {
+  game = play_calls(["9"]).game
+  var history = copy game.casebook
+  history.start_call(:main)
+  history.record(Move { from: :main, button: :nine, to: :fax }, [:nine])
+  expect list(game.notebook, history).map(oddity => (oddity.move.to, oddity.label))
+    == [(:legacy, none), (:fax, none)]
+}
+
 // Few generated calls happen to find an oddity, so these start them off with some.
 const openings: List<Text> = ["", "132332", "412**1", "522*132"]
 

@@ -79,3 +79,10 @@ test "with no entry, Enter does nothing" {
   before = copy player.app
   expect player.after("\r") == rows and player.app == before
 }
+
+test "an oddity's route ends with its key" {
+  var player = Player.new()
+  rows = player.after("\r522*132r132r21332n\t\t{down}\r")
+  expect rows[..2] == ["Return a pen call 4", "╭ Sales: The Platinum offer ╮"]
+  expect rows.has("Dialled 132 3 keys, par 5")
+}

@@ -131,8 +131,10 @@ test "the notebook opens on Pages, and Tab goes round the parts" {
   (keys, title, count) = each(
     ("", "Pages", "3 pages"),
     ("\t", "Loose ends", "14 loose ends"),
-    ("\t\t", "Pages", "3 pages"),
-    (shift_tab, "Loose ends", "14 loose ends"),
+    ("\t\t", "Oddities", "0 oddities"),
+    ("\t\t\t", "Pages", "3 pages"),
+    (shift_tab, "Oddities", "0 oddities"),
+    (shift_tab + shift_tab, "Loose ends", "14 loose ends"),
     ("\t\x1bn", "Pages", "3 pages"),
   )
 
@@ -151,6 +153,17 @@ test "another part keeps the search, and starts at its first entry" {
 test "an empty part says why it's empty" {
   expect screen_after("n\t").contains("It's blank") and screen_after("n\t").contains("0 loose ends")
   expect screen_after("\r13n\tzzz").contains("No loose end matches your search.")
+  expect screen_after("n\t\t").contains("It's blank")
+  expect screen_after("\r13n\t\t" + each("", "zzz")).contains("No key has led you from one menu")
+  expect screen_after("\r132332n\t\tzzz").contains("No oddity matches your search.")
+}
+
+test "typing filters the oddities" {
+  keys = "\r132r21332n\t\t"
+  expect screen_after(keys).contains("╭ 2 oddities ─")
+  expect screen_after(keys + "doreen").contains("╭ 1 oddity ─")
+  expect screen_after(keys + "doreen").contains("Route: 21332")
+  expect screen_after(keys + "exciting").contains("╭ 0 oddities ─")
 }
 
 test "the notebook's help line names Tab and Enter, and fits" {

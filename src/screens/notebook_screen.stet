@@ -7,6 +7,7 @@ import ../game { Game }
 import ../keypad { Button }
 import ../loose_ends { LooseEnd }
 import ../notebook { Outcome, Page }
+import ../oddities { Oddity }
 import ../parts { Part }
 import ../places { Place }
 import ./styles
@@ -17,6 +18,7 @@ const rows_per_scroll = 8
 table index_width(part: Part) -> Size {
   :pages      => 25
   :loose_ends => 38
+  :oddities   => 38
 }
 
 // Why a part is empty, once there's been a call. `has_entries` is true if the search hid them all.
@@ -24,6 +26,8 @@ table why_empty(part: Part, has_entries: Bool) -> Str {
   :pages      | _     => "You haven't heard anything like that."
   :loose_ends | true  => "No loose end matches your search."
   :loose_ends | false => "You've pressed every option that's been read out to you."
+  :oddities   | true  => "No oddity matches your search."
+  :oddities   | false => "No key has led you from one menu to two different places, yet."
 }
 
 // Returns the selected entry's route if the player has just asked to ring back.
@@ -119,6 +123,7 @@ fn caption(entry: parts.Entry) -> Text {
   match entry {
     :page(page) => page.recording.place.title
     :loose_end(end) => "{end.menu.title} {end.prompt.button.symbol} {end.prompt.label}"
+    :oddity(Oddity { move, .. }) => "{move.from.title} {move.button.symbol} → {move.to.title}"
   }
 }
 
@@ -130,6 +135,7 @@ fn sheet(entry: parts.Entry, query: Str) {
     ui.scroll("page", takes_focus: false, () => ui.column(gap: 1, () => match entry {
       :page(page) => page_notes(page, query)
       :loose_end(end) => loose_end_notes(end, query)
+      :oddity(oddity) => oddity_notes(oddity, query)
     }))
   })
 }
@@ -137,6 +143,23 @@ fn sheet(entry: parts.Entry, query: Str) {
 fn loose_end_notes(end: LooseEnd, query: Str) {
   write([key_run(end.menu, end.prompt.button), Run { text: end.prompt.label }], query)
   route_line(end.route)
+}
+
+fn oddity_notes(oddity: Oddity, query: Str) {
+  move = oddity.move
+  ui.column(() => {
+    write(
+      [key_run(move.from, move.button), Run { text: oddity.label else "(not read out)" }],
+      query,
+    )
+    write([Run { text: "  → " }, Run { text: move.to.title, style: styles.strong }], query)
+  })
+
+  route_line(oddity.route)
+  ui.column(() => {
+    ui.text(if oddity.evidence.is_empty() { "There's no evidence." } else { "Evidence:" })
+    for event in oddity.evidence { ui.text("- {event.in_words()}") }
+  })
 }
 
 fn key_run(menu: Place, button: Button) -> Run {

@@ -1,5 +1,5 @@
 // Compares all that the notebook draws, word for word, with what an eavesdropper heard.
-import ../eavesdropper { Entry, Played, Walks, play, play_calls, play_everything, tidy }
+import ../eavesdropper { Entry, Fork, Played, Walks, play, play_calls, play_everything, tidy }
 import ../tour
 
 const down = "\x1b[B"
@@ -252,4 +252,48 @@ test "the loose ends of every menu can be read in full at 80 by 24" {
 test "a notebook with no loose ends says so, whatever the search" {
   var desk = open(play_everything())
   expect desk.screen_after("\t" + each("", "zzz")).contains("You've pressed every option")
+}
+
+fn expected_oddity(fork: Fork) -> Text {
+  evidence: Text = if fork.evidence.is_empty() {
+    "There's no evidence."
+  } else {
+    "Evidence: - {fork.evidence.join(" - ")}"
+  }
+
+  key = "{fork.symbol} {fork.label else "(not read out)"}"
+  "{fork.menu.department.title}: {fork.menu.title} | {key} → {fork.to.title} "
+    + "{route_text(fork.route)} {evidence}"
+}
+
+// A long route is broken over rows, so this ignores the spaces.
+fn check_oddities(played: Played) {
+  var tall = open(played, 200), short = open(played, 24)
+  for at, fork in played.forks() {
+    turn: Str = if at == 0 { "\t\t" } else { down }
+    expect tall.read_entry(turn).replace(" ", "") == expected_oddity(fork).replace(" ", "")
+
+    // Each entry starts at its top, and Page Down passes all of it.
+    whole = tall.after("").page
+    var seen = short.after(turn).page
+    expect seen[0] == whole[0]
+    for _ in 0..whole.size / rows_per_scroll { seen += short.after(page_down).page }
+    expect Set.of(seen) == Set.of(whole)
+  }
+}
+
+test "each oddity shows its menu, key, label, place, route and evidence" (walks: Walks) {
+  set_time_limit(120s)
+  check_oddities(play(walks))
+}
+
+test "the oddities of a full notebook can be read in full at 80 by 24" {
+  check_oddities(play_everything())
+}
+
+test "an oddity with a long route and a lot of evidence can be read in full at 80 by 24" {
+  detours = "52*1*3**" + "11*2*4**" + "3*6*0*" + "41*2**" + "91*2**" + "78".repeat(40)
+  played = play_calls(["132", detours + "21332", "412**1"])
+  expect played.forks().any(fork => fork.evidence.size > 40)
+  check_oddities(played)
 }
