@@ -38,6 +38,12 @@ test "Enter rings the bank, and digits move through its menus" {
   expect screen_after("\r13").contains("wine bar")
 }
 
+test "the help line says that digits dial, until the call is over" {
+  expect row_with(screen_after("\r13"), "quit")
+    == "0 to 9 dial r redial escape hang up n notebook h hint q quit"
+  expect not screen_after("\r211").contains("0 to 9")
+}
+
 test "Backspace is the star button" { expect screen_after("\r13\x7f") == screen_after("\r13*") }
 
 test "Backspace goes back on a terminal that sends it as Ctrl-H" {

@@ -21,7 +21,9 @@ pub fn show(edit app: App) {
 
   if not call.is_over() {
     for button in Button.all {
-      if ui.is_pressed(:char(button.symbol)) { app.game.press(button) }
+      // The help line puts the key before its text, so this one stands for all the digits.
+      help: Str = if button is :zero { "to 9 dial" } else { "" }
+      if ui.is_pressed(:char(button.symbol), help: help) { app.game.press(button) }
     }
 
     // Some terminals send Backspace as Ctrl-H.
