@@ -21,6 +21,7 @@ def wander():
 
 
 calls = [{"errand": "pen", "dialled": wander()} for _ in range(CALLS)]
+calls.append({"errand": "pen", "dialled": "132332"})
 calls.append({"errand": "pen", "dialled": "*" * 100_000})
 os.makedirs(os.path.dirname(FILE))
 with open(FILE, "w") as file:
@@ -38,27 +39,35 @@ game = subprocess.Popen(
 )
 
 
-def press(keys, expected):
+def press(keys, expected, limit=1):
     started, output = time.monotonic(), b""
     os.write(terminal, keys)
     while expected not in output:
         assert select.select([terminal], [], [], 30)[0], f"it never showed {expected}"
         output += os.read(terminal, 65536)
-    print(f"{keys} took {time.monotonic() - started:.3f} s")
+    taken = time.monotonic() - started
+    print(f"{keys} took {taken:.3f} s")
+    assert taken < limit
 
 
 try:
-    press(b"", b"Things")
+    press(b"", b"Things", limit=30)
     press(b"\r", b"eventually")
     press(b"2", b"specially")
     press(b"n", b"Notebook")
-    press(b"trolley", b"Imagine")
+    press(b"\t", b"Route:")
+    press(b"\t", b"vidence")
+
+    # These keys have a second between them all.
+    press(b"your local branch 2 cupboard doreen", b"oddity")
+    press(b"\x15trolley\t", b"Imagine")
     press(b"\x1b", b"Dialled")
-    press(b"q", b"\x1b[?1049l")
+    press(b"ncupboard doreen\x1b[Z\r", b"speaking")
+    press(b"q", b"\x1b[?1049l", limit=30)
     assert game.wait(30) == 0
 finally:
     game.kill()
 
 with open(FILE) as file:
     saved = json.load(file)["calls"]
-assert len(saved) == len(calls) + 1 and saved[-1]["dialled"] == "2"
+assert saved[:-2] == calls and [call["dialled"] for call in saved[-2:]] == ["2", "132332"]
