@@ -1,5 +1,5 @@
 // The state of the interface, and what the player can do to it.
-import ./call { Call }
+import ./call { Call, is_one_call }
 import ./errands { Errand }
 import ./game { Game }
 import ./hints
@@ -40,6 +40,13 @@ pub fn App.ring(edit self) {
 
 // Closes the notebook and redials. It doesn't use `hang_up`, which could change the errand.
 pub fn App.ring_back(edit self, route: [Button]) {
+  // There's one more call, about the same errand and with just these keys, and it's on the screen.
+  spec last = (old @game.calls).size
+  claim @game.calls.size == last + 1 and @game.calls[..last] == old @game.calls
+  claim @game.calls[last].errand == old @errand and @errand == old @errand
+  claim if is_one_call(route) { @game.calls[last].buttons == route }
+  claim @screen is :call and @reading is none
+
   @reading = none
   @ring()
   for button in route { @game.press(button) }

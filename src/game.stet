@@ -20,7 +20,7 @@ pub type Game {
   // Whatever was heard at any point of any call is in the notebook, with a route that's no longer.
   claim every call in @calls { is_written_up(@notebook, call.buttons) }
 
-spec fn was_dialled(calls: [Call], route: [Button]) -> Bool {
+pub spec fn was_dialled(calls: [Call], route: [Button]) -> Bool {
   any call in calls {
     route.size <= call.buttons.size and call.buttons[..route.size] == route
   }
@@ -73,7 +73,7 @@ pub proof fn pages_are_the_notes(game: Game, finding: Finding, route: [Button]) 
 }
 
 // At this point of a call, the button was pressed in one place, and led to the other.
-spec fn has_led(buttons: [Button], at: Int, from: Place, button: Button, to: Place) -> Bool {
+pub spec fn has_led(buttons: [Button], at: Int, from: Place, button: Button, to: Place) -> Bool {
   0 <= at < buttons.size
     and buttons[at] == button
     and destination(buttons[..at]).place == from

@@ -8,15 +8,32 @@ import ./switchboard { Prompt }
 // The route stops at the menu, and leaves the button to the player.
 pub data LooseEnd { menu: Place, prompt: Prompt, route: List<Button> }
 
-fn on_page(page: Page) -> List<LooseEnd> {
+// It's one of the page's options, and has never led anywhere, even back to the same menu.
+pub spec fn is_loose(book: Notebook, page: Page, end: LooseEnd) -> Bool {
+  end.menu == page.recording.place
+    and end.route == page.route
+    and page.recording.prompts.has(end.prompt)
+    and book.destinations(end.menu, end.prompt.button).is_empty()
+}
+
+fn on_page(book: Notebook, page: Page) -> List<LooseEnd> {
+  claim every end: LooseEnd { result.has(end) == is_loose(book, page, end) }
+
+  menu = page.recording.place
   page.recording.prompts
-    .filter(prompt => page.outcomes.all(outcome => outcome.button != prompt.button))
+    .filter(prompt => book.destinations(menu, prompt.button).is_empty())
     .sorted_by(prompt => Int(prompt.button))
-    .map(prompt => LooseEnd { menu: page.recording.place, prompt, route: page.route })
+    .map(prompt => LooseEnd { menu, prompt, route: page.route })
 }
 
 // Returns them in page order, and then in the keypad's.
-pub fn list(book: Notebook) -> List<LooseEnd> { book.pages().flat_map(page => on_page(page)) }
+pub fn list(book: Notebook) -> List<LooseEnd> {
+  claim every end: LooseEnd {
+    result.has(end) == any page in book.pages() { is_loose(book, page, end) }
+  }
+
+  book.pages().flat_map(page => on_page(book, page))
+}
 
 pub fn LooseEnd.matches(self, query: Str) -> Bool {
   notebook.has_every_word("{@menu.heading()} {@prompt.button.symbol} {@prompt.label}", query)

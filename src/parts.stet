@@ -1,10 +1,11 @@
 // The parts of the notebook, and the entries that each one lists.
-import ./game { Game }
+import ./game { Game, arrows_are_earned, has_led, notes_give_nothing_away, was_dialled }
 import ./keypad { Button }
 import ./loose_ends { LooseEnd }
 import ./notebook { Page }
 import ./oddities { Oddity }
 import ./places { Place }
+import ./switchboard { Prompt, destination, heard_after }
 
 pub table Part | title: Str   | singular: Str {
   pages        | "Pages"      | "page"
@@ -47,5 +48,100 @@ pub fn Entry.route(self) -> List<Button> {
     :page(page) => page.route
     :loose_end(end) => end.route
     :oddity(oddity) => oddity.route
+  }
+}
+
+spec fn was_read_out(game: Game, menu: Place, prompt: Prompt) -> Bool {
+  any route: [Button] {
+    was_dialled(game.calls, route)
+      and destination(route).place == menu
+      and heard_after(route).recording.prompts.has(prompt)
+  }
+}
+
+spec fn was_pressed(game: Game, menu: Place, button: Button) -> Bool {
+  any call in game.calls {
+    any at in 0..call.buttons.size {
+      call.buttons[at] == button and destination(call.buttons[..at]).place == menu
+    }
+  }
+}
+
+proof fn presses_leave_arrows(game: Game, menu: Place, button: Button) {
+  claim was_pressed(game, menu, button) == not game.notebook.destinations(menu, button).is_empty()
+
+  if game.notebook.destinations(menu, button).first() is some(to) {
+    arrows_are_earned(game, menu, button, to)
+  }
+
+  prove every call in game.calls {
+    every at in 0..call.buttons.size {
+      if call.buttons[at] == button and destination(call.buttons[..at]).place == menu {
+        not game.notebook.destinations(menu, button).is_empty()
+      }
+    }
+  } by {
+    to = destination(call.buttons[..at + 1]).place
+    prove has_led(call.buttons, at, menu, button, to)
+    arrows_are_earned(game, menu, button, to)
+  }
+}
+
+proof fn pages_have_the_prompts(game: Game, menu: Place, prompt: Prompt) {
+  spec has_it = any page in game.notebook.pages() {
+    page.recording.place == menu and page.recording.prompts.has(prompt)
+  }
+
+  claim was_read_out(game, menu, prompt) == has_it
+
+  prove every page in game.notebook.pages() {
+    if page.recording.place == menu and page.recording.prompts.has(prompt) {
+      was_read_out(game, menu, prompt)
+    }
+  } by {
+    notes_give_nothing_away(game, :recording(page.recording), page.route)
+    prove heard_after(page.route).recording == page.recording
+  }
+
+  prove every route: [Button] {
+    if was_dialled(game.calls, route)
+        and destination(route).place == menu
+        and heard_after(route).recording.prompts.has(prompt) {
+      has_it
+    }
+  } by {
+    recording = heard_after(route).recording
+    prove recording.place == menu
+    prove every call in game.calls {
+      if route.size <= call.buttons.size and call.buttons[..route.size] == route {
+        game.notebook.has_within(:recording(recording), route.size)
+      }
+    }
+
+    prove game.notebook.notes.has(:recording(recording))
+  }
+}
+
+// An option is a loose end exactly when it's been read out and never pressed there.
+pub proof fn loose_ends_are_the_untried(game: Game, menu: Place, prompt: Prompt) {
+  spec is_listed = any end in loose_ends.list(game.notebook) {
+    end.menu == menu and end.prompt == prompt
+  }
+
+  claim is_listed
+    == (was_read_out(game, menu, prompt) and not was_pressed(game, menu, prompt.button))
+
+  presses_leave_arrows(game, menu, prompt.button)
+  pages_have_the_prompts(game, menu, prompt)
+  prove every page in game.notebook.pages() {
+    if page.recording.place == menu
+        and page.recording.prompts.has(prompt)
+        and not was_pressed(game, menu, prompt.button) {
+      is_listed
+    }
+  } by {
+    end = LooseEnd { menu, prompt, route: page.route }
+    prove loose_ends.is_loose(game.notebook, page, end)
+    prove loose_ends.list(game.notebook).has(end)
   }
 }
