@@ -21,10 +21,39 @@ pub type Casebook {
 
 pub fn Casebook.new() -> Casebook { Casebook {} }
 
-pub fn Casebook.start_call(edit self, place: Place) { @this_call = Set.of([Event.heard(place)]) }
+pub fn Casebook.start_call(edit self, place: Place) {
+  claim identical(@cases, old @cases)
+  claim every event: Event { @this_call.has(event) == (event == :heard(place)) }
+
+  @this_call = Set.of([Event.heard(place)])
+}
 
 // `route` is all that's been dialled on this call, ending with the move's button.
 pub fn Casebook.record(edit self, move: Move, route: [Button]) {
+  claim every other: Move {
+    if other != move { @cases.get(other) == (old @cases).get(other) }
+  }
+
+  spec before = (old @cases).get(move)
+  claim @cases.has(move)
+  claim @cases[move].route == match before {
+    some(known) if known.route.size <= route.size => known.route
+    else => route
+  }
+
+  claim every event: Event {
+    @cases[move].always_before.has(event)
+      == ((old @this_call).has(event)
+        and if before is some(known) { known.always_before.has(event) })
+  }
+
+  claim every event: Event {
+    @this_call.has(event)
+      == ((old @this_call).has(event)
+        or event == :pressed(move.from, move.button)
+        or event == :heard(move.to))
+  }
+
   if edit @cases.get(move) is some(known) {
     if route.size < known.route.size {
       known = Case {

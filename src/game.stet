@@ -1,6 +1,6 @@
 // All the calls that the player has made, and the notebook that they've filled.
 import ./call { Call }
-import ./casebook { Casebook, Move }
+import ./casebook { Case, Casebook, Event, Move }
 import ./errands { Errand, Pars }
 import ./keypad { Button }
 import ./notebook { Finding, Notebook, is_part_of, place_of }
@@ -19,11 +19,89 @@ pub type Game {
   }
   // Whatever was heard at any point of any call is in the notebook, with a route that's no longer.
   claim every call in @calls { is_written_up(@notebook, call.buttons) }
+  // The casebook sums up just the moves that were made, and is keeping up with the latest call.
+  claim sums_up(@casebook, @calls)
+  claim if @calls.last() is some(latest) {
+    every event: Event {
+      @casebook.this_call.has(event) == has_happened(latest.buttons, event)
+    }
+  }
 
 pub spec fn was_dialled(calls: [Call], route: [Button]) -> Bool {
   any call in calls {
     route.size <= call.buttons.size and call.buttons[..route.size] == route
   }
+}
+
+// It happened in the course of dialling these buttons, from the start of a call.
+pub spec fn has_happened(buttons: [Button], event: Event) -> Bool {
+  if event == :heard(destination(buttons).place) { return true }
+  last = buttons.last() else return false
+  earlier = buttons[..buttons.size - 1]
+  event == :pressed(destination(earlier).place, last) or has_happened(earlier, event)
+}
+
+// The player has dialled this route, and its last button made this move.
+pub spec fn was_made_by(calls: [Call], move: Move, route: [Button]) -> Bool {
+  opaque
+
+  was_dialled(calls, route) and has_led(route, route.size - 1, move.from, move.button, move.to)
+}
+
+// It had happened earlier in the call, every time that the move was made.
+pub spec fn always_came_before(calls: [Call], move: Move, event: Event) -> Bool {
+  opaque
+
+  every route: [Button] {
+    if was_made_by(calls, move, route) { has_happened(route[..route.size - 1], event) }
+  }
+}
+
+spec fn sums_up(history: Casebook, calls: [Call]) -> Bool {
+  (every move, known in history.cases { was_made_by(calls, move, known.route) })
+    and (every move: Move {
+      every route: [Button] {
+        if was_made_by(calls, move, route) {
+          history.cases.get(move) is some(known) and known.route.size <= route.size
+        }
+      }
+    })
+    and every move, known in history.cases {
+      every event: Event {
+        known.always_before.has(event) == always_came_before(calls, move, event)
+      }
+    }
+}
+
+// A press makes just one move, by just one new route.
+proof fn one_more_move(before: [Call], after: [Call], made: Move) {
+  require before.size == after.size > 0 and before[..before.size - 1] == after[..after.size - 1]
+
+  spec dialled = after[after.size - 1].buttons
+
+  require dialled == before[before.size - 1].buttons + [made.button]
+  require has_led(dialled, dialled.size - 1, made.from, made.button, made.to)
+
+  claim every move: Move {
+    every route: [Button] {
+      was_made_by(after, move, route)
+        == (was_made_by(before, move, route) or (move == made and route == dialled))
+    }
+  }
+
+  claim every move: Move {
+    every event: Event {
+      always_came_before(after, move, event)
+        == (always_came_before(before, move, event)
+          and (move != made or has_happened(dialled[..dialled.size - 1], event)))
+    }
+  }
+
+  prove every route: [Button] {
+    was_dialled(after, route) == (was_dialled(before, route) or route == dialled)
+  }
+
+  prove was_made_by(after, made, dialled)
 }
 
 spec fn is_written_up(book: Notebook, buttons: [Button]) -> Bool {
@@ -145,7 +223,9 @@ pub fn Game.press(edit self, button: Button) {
   from = call.place()
   call.press(button)
   @notebook.write(call.heard(), call.buttons)
-  @casebook.record(Move { from, button, to: call.place() }, call.buttons)
+  move = Move { from, button, to: call.place() }
+  @casebook.record(move, call.buttons)
+  proof one_more_move(old @calls, @calls, move)
 }
 
 // The fewest buttons in which the player has done this errand, or none if it's still to do.
