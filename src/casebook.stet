@@ -75,6 +75,8 @@ fn Move.has_same_key(self, other: Move) -> Bool { @from == other.from and @butto
 
 // The same button at the same menu has also led somewhere else.
 pub fn Casebook.is_odd(self, move: Move) -> Bool {
+  claim result == any to: Place { to != move.to and @cases.has(Move { ..move, to }) }
+
   @cases.any((other, _) => other.has_same_key(move) and other.to != move.to)
 }
 
@@ -85,6 +87,12 @@ fn Casebook.is_before_every_press(self, event: Event, move: Move) -> Bool {
 // What always came before this move, less what came before its button wherever that led.
 pub fn Casebook.evidence(self, move: Move) -> List<Event> {
   require @cases.has(move)
+  claim every event: Event {
+    result.has(event)
+      == (@cases[move].always_before.has(event) and any to: Place {
+        @cases.get(Move { ..move, to }) is some(known) and not known.always_before.has(event)
+      })
+  }
 
   @cases[move].always_before.filter(event => not @is_before_every_press(event, move))
 }

@@ -1,5 +1,10 @@
 // The parts of the notebook, and the entries that each one lists.
-import ./game { Game, arrows_are_earned, has_led, notes_give_nothing_away, was_dialled }
+import ./call { is_one_call }
+import ./casebook { Event, Move }
+import ./game {
+  Game, always_came_before, was_made_by, arrows_are_earned, has_happened, has_led,
+  notes_give_nothing_away, was_dialled,
+}
 import ./keypad { Button }
 import ./loose_ends { LooseEnd }
 import ./notebook { Page }
@@ -144,4 +149,114 @@ pub proof fn loose_ends_are_the_untried(game: Game, menu: Place, prompt: Prompt)
     prove loose_ends.is_loose(game.notebook, page, end)
     prove loose_ends.list(game.notebook).has(end)
   }
+}
+
+spec fn was_made(game: Game, move: Move) -> Bool {
+  any route: [Button] { was_made_by(game.calls, move, route) }
+}
+
+proof fn cases_are_the_moves(game: Game, move: Move) {
+  claim game.casebook.cases.has(move) == was_made(game, move)
+
+  if game.casebook.cases.get(move) is some(known) {
+    prove was_made_by(game.calls, move, known.route)
+  }
+}
+
+// A move is listed exactly when it's been made, and its key has also led somewhere else.
+pub proof fn oddities_are_the_forks(game: Game, move: Move) {
+  spec is_listed = any oddity in oddities.list(game.notebook, game.casebook) { oddity.move == move }
+  claim is_listed
+    == (was_made(game, move)
+      and any to: Place { to != move.to and was_made(game, Move { ..move, to }) })
+
+  cases_are_the_moves(game, move)
+  prove every to: Place {
+    game.casebook.cases.has(Move { ..move, to }) == was_made(game, Move { ..move, to })
+  } by {
+    cases_are_the_moves(game, Move { ..move, to })
+  }
+
+  // The menu was heard just before, so it has a page.
+  if game.casebook.cases.get(move) is some(known) {
+    prove was_made_by(game.calls, move, known.route)
+    count = known.route.size - 1
+    recording = heard_after(known.route[..count]).recording
+    prove recording.place == move.from
+    prove every call in game.calls {
+      if known.route.size <= call.buttons.size and call.buttons[..known.route.size] == known.route {
+        call.buttons[..count] == known.route[..count]
+          and game.notebook.has_within(:recording(recording), count)
+      }
+    }
+
+    prove game.notebook.notes.has(:recording(recording))
+  }
+}
+
+// All that an oddity says follows from the keys that were pressed and the menus that were heard.
+pub proof fn oddities_give_nothing_away(game: Game, oddity: Oddity) {
+  require oddities.list(game.notebook, game.casebook).has(oddity)
+
+  spec move = oddity.move
+  claim if oddity.label is some(label) {
+    was_read_out(game, move.from, Prompt { button: move.button, label })
+  }
+
+  claim was_made_by(game.calls, move, oddity.route)
+  claim every route: [Button] {
+    if was_made_by(game.calls, move, route) { oddity.route.size <= route.size }
+  }
+
+  claim every event: Event {
+    oddity.evidence.has(event)
+      == (always_came_before(game.calls, move, event)
+        and not every to: Place { always_came_before(game.calls, Move { ..move, to }, event) })
+  }
+
+  // So there's no evidence that the player can't see again by ringing back.
+  claim every event in oddity.evidence {
+    has_happened(oddity.route[..oddity.route.size - 1], event)
+  }
+
+  if oddity.label is some(label) {
+    pages_have_the_prompts(game, move.from, Prompt { button: move.button, label })
+  }
+
+  prove every to: Place {
+    every event: Event {
+      always_came_before(game.calls, Move { ..move, to }, event)
+        == if game.casebook.cases.get(Move { ..move, to }) is some(known) {
+          known.always_before.has(event)
+        }
+    }
+  }
+}
+
+// Ringing back dials only what's been dialled before, gets to the end of it, and stops at the
+// page's place, the loose end's menu or the place that the oddity's key led to.
+pub proof fn routes_ring_back(game: Game, part: Part, query: Str, entry: Entry) {
+  require part.entries(game, query).has(entry)
+  claim was_dialled(game.calls, entry.route()) and is_one_call(entry.route())
+  claim destination(entry.route()).place == match entry {
+    :page(page) => page.recording.place
+    :loose_end(end) => end.menu
+    :oddity(oddity) => oddity.move.to
+  }
+
+  match entry {
+    :page(page) => notes_give_nothing_away(game, :recording(page.recording), page.route)
+    :loose_end(end) => {
+      prove loose_ends.list(game.notebook).has(end)
+      prove every page in game.notebook.pages() {
+        was_dialled(game.calls, page.route)
+          and destination(page.route).place == page.recording.place
+      } by {
+        notes_give_nothing_away(game, :recording(page.recording), page.route)
+      }
+    }
+    :oddity(oddity) => oddities_give_nothing_away(game, oddity)
+  }
+
+  prove was_dialled(game.calls, entry.route())
 }
