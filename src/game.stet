@@ -73,6 +73,27 @@ spec fn sums_up(history: Casebook, calls: [Call]) -> Bool {
     }
 }
 
+// Ringing makes no move.
+proof fn no_more_moves(before: [Call], after: [Call]) {
+  require after.size == before.size + 1 and after[..before.size] == before
+  require after[before.size].buttons.is_empty()
+  claim every move: Move {
+    every route: [Button] {
+      was_made_by(after, move, route) == was_made_by(before, move, route)
+    }
+  }
+
+  claim every move: Move {
+    every event: Event {
+      always_came_before(after, move, event) == always_came_before(before, move, event)
+    }
+  }
+
+  prove every route: [Button] {
+    if route.size > 0 { was_dialled(after, route) == was_dialled(before, route) }
+  }
+}
+
 // A press makes just one move, by just one new route.
 proof fn one_more_move(before: [Call], after: [Call], made: Move) {
   require before.size == after.size > 0 and before[..before.size - 1] == after[..after.size - 1]
@@ -204,6 +225,7 @@ pub fn Game.ring(edit self, errand: Errand) {
   @notebook.write(call.heard(), call.buttons)
   @casebook.start_call(call.place())
   @calls.push(call)
+  proof no_more_moves(old @calls, @calls)
 }
 
 pub fn Game.press(edit self, button: Button) {
