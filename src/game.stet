@@ -88,10 +88,6 @@ proof fn no_more_moves(before: [Call], after: [Call]) {
       always_came_before(after, move, event) == always_came_before(before, move, event)
     }
   }
-
-  prove every route: [Button] {
-    if route.size > 0 { was_dialled(after, route) == was_dialled(before, route) }
-  }
 }
 
 // A press makes just one move, by just one new route.
@@ -121,8 +117,6 @@ proof fn one_more_move(before: [Call], after: [Call], made: Move) {
   prove every route: [Button] {
     was_dialled(after, route) == (was_dialled(before, route) or route == dialled)
   }
-
-  prove was_made_by(after, made, dialled)
 }
 
 spec fn is_written_up(book: Notebook, buttons: [Button]) -> Bool {

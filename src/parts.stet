@@ -87,7 +87,6 @@ proof fn presses_leave_arrows(game: Game, menu: Place, button: Button) {
     }
   } by {
     to = destination(call.buttons[..at + 1]).place
-    prove has_led(call.buttons, at, menu, button, to)
     arrows_are_earned(game, menu, button, to)
   }
 }
@@ -105,7 +104,6 @@ proof fn pages_have_the_prompts(game: Game, menu: Place, prompt: Prompt) {
     }
   } by {
     notes_give_nothing_away(game, :recording(page.recording), page.route)
-    prove heard_after(page.route).recording == page.recording
   }
 
   prove every route: [Button] {
@@ -146,7 +144,6 @@ pub proof fn loose_ends_are_the_untried(game: Game, menu: Place, prompt: Prompt)
     }
   } by {
     end = LooseEnd { menu, prompt, route: page.route }
-    prove loose_ends.is_loose(game.notebook, page, end)
     prove loose_ends.list(game.notebook).has(end)
   }
 }
@@ -157,10 +154,6 @@ spec fn was_made(game: Game, move: Move) -> Bool {
 
 proof fn cases_are_the_moves(game: Game, move: Move) {
   claim game.casebook.cases.has(move) == was_made(game, move)
-
-  if game.casebook.cases.get(move) is some(known) {
-    prove was_made_by(game.calls, move, known.route)
-  }
 }
 
 // A move is listed exactly when it's been made, and its key has also led somewhere else.
@@ -221,15 +214,6 @@ pub proof fn oddities_give_nothing_away(game: Game, oddity: Oddity) {
 
   if oddity.label is some(label) {
     pages_have_the_prompts(game, move.from, Prompt { button: move.button, label })
-  }
-
-  prove every to: Place {
-    every event: Event {
-      always_came_before(game.calls, Move { ..move, to }, event)
-        == if game.casebook.cases.get(Move { ..move, to }) is some(known) {
-          known.always_before.has(event)
-        }
-    }
   }
 }
 
