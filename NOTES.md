@@ -2,7 +2,9 @@
 
 ## Open questions about the spec
 
-None.
+- Should the notebook forget a key that's been taken back? The call goes on "as though I'd never
+  pressed it", but rules 5 and 9 say that what's been heard and pressed stays. For now only the call
+  forgets. So a menu can be explored and the keys taken back, and the call can still make par.
 
 ## Rules that must always hold
 
@@ -18,6 +20,9 @@ None.
 8. Loose ends and Oddities give nothing away. They come only from what I've dialled and heard, never
    from what the bank secretly remembers.
 9. An option is a loose end exactly when I've had it read out and never pressed it there.
+10. After I take back a key, the call is just where dialling the remaining keys would have got it, and
+    each later key leads where it would have then.
+11. Taking back a key never adds to a count of calls, before or after I quit.
 
 ## Other rules
 
@@ -26,10 +31,16 @@ None.
 - Each call is about one errand, out of several at the same bank. One notebook serves them all.
 - The bank is the same in every game. Its menus are written by hand, so that each secret has a clue.
 - A score is the number of keys in one successful call. Going back counts, and so does a digit that
-  isn't an option. Other calls, the notebook and hints cost nothing.
+  isn't an option. A key that's been taken back, other calls, the notebook and hints cost nothing.
 - The errands can be done in any order, and again. A call counts only for the errand that it was
   made about, so reaching another errand's clerk ends the call and scores nothing.
-- The help line says that digits dial, until the call is over.
+- `u` takes back the last key that still counts, as far as the start of the call, and gives the reply
+  that came before it. That may be `*`, a digit that wasn't an option or one that ringing back dialled.
+  There's no redo.
+- It brings a call back to life after a dead end or the wrong clerk. It does nothing once the right
+  clerk has answered, after hanging up, or while a hint is showing. In the notebook it's a letter.
+- The help line says that digits dial while the call is live, and "u undo" just when that would do
+  something. It fits on one line at 80 columns.
 
 ### The notebook
 
@@ -54,6 +65,9 @@ None.
   to, but not that place's department, the route or the evidence.
 - Enter closes the notebook, hangs up, rings about the current errand and dials the selected entry's
   route. A loose end's stops at its menu. With no entry, Enter does nothing.
+- A key that's been taken back was still pressed. What it led to stays in the notebook and behind the
+  option's arrow, it's no longer a loose end, and it can make an oddity. But it's no part of the route
+  or the evidence of any later press, and nor is the menu that it led to.
 - Like a redial, ringing back stays on an errand that has just been done.
 - Every entry can be read in full at 80 by 24. With 20,000 saved calls, each part opens within a
   second, and typing doesn't lag.
@@ -69,7 +83,9 @@ None.
   make the folder again. The lock goes with the folder, so a second copy can then start, and the two
   save over each other.
 - A saved file that's damaged, or from another edition of the menus, is refused and left alone. That
-  includes one with keys after the end of a call.
+  includes one with keys after the end of a call, or with an undo that would have done nothing.
+- Each undo is saved in its place among the call's keys, as in `132u2`. It's still edition 1, so
+  older saves load, but a game from before undo calls a save that has one damaged.
 - Only the keys are saved, so rewiring a menu or having it say something new makes a new edition.
   That keeps rule 4 at the cost of rule 5. A correction that tells the player nothing new, such as a
   typo, needn't be a new edition.
