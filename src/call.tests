@@ -42,3 +42,30 @@ test "Hugh says which departments have a claim" {
   expect call_after("143" + "2311" + "0").heard().asides
     == ["Sales has a claim on your business.", "Legacy Systems has a claim on your telephone."]
 }
+
+test "taking back a button leaves the call as it was before, whatever the button did" {
+  // An offer that's remembered, a button that isn't an option, a step back, a reset and a dead end.
+  dialled = each("132", "27", "21*", "1439*", "211")
+  var call = call_after(dialled), earlier = call_after(dialled[..dialled.size - 1])
+  call.undo()
+  expect call.buttons == earlier.buttons and call.heard() == earlier.heard() and not call.is_over()
+
+  next = each(Button.all)
+  call.press(next)
+  earlier.press(next)
+  expect call.line() == earlier.line() and call.heard() == earlier.heard()
+}
+
+test "buttons can be taken back as far as the start of the call" {
+  var call = call_after("412")
+  for _ in 0..4 { call.undo() }
+  expect call.line() == Line.answered() and call.heard() == switchboard.greeting()
+  expect call.keystrokes == [:press(:four), :press(:one), :press(:two), :undo, :undo, :undo]
+}
+
+test "the wrong clerk can be taken back, but not the right one" {
+  var right = call_after("21332"), wrong = call_after("31233312")
+  right.undo()
+  wrong.undo()
+  expect right == call_after("21332") and wrong.buttons == call_after("3123331").buttons
+}
