@@ -13,10 +13,11 @@ pub data Move { from: Place, button: Button, to: Place }
 // what had happened earlier in the call every time, in the order in which it comes on that route.
 pub data Case { route: List<Button>, always_before: List<Event> }
 
-// The cases are in the order in which their moves were first made.
+// The cases are in the order in which their moves were first made. `this_call` has what's
+// happened on it, in order, with how many buttons had been dialled when each thing first did.
 pub type Casebook {
   pub readonly cases: Map<Move, Case> = Map(),
-  pub readonly this_call: Set<Event> = Set(),
+  pub readonly this_call: Map<Event, Size> = Map(),
 }
 
 pub fn Casebook.new() -> Casebook { Casebook {} }
@@ -24,11 +25,30 @@ pub fn Casebook.new() -> Casebook { Casebook {} }
 pub fn Casebook.start_call(edit self, place: Place) {
   claim identical(@cases, old @cases)
   claim every event: Event { @this_call.has(event) == (event == :heard(place)) }
+  claim @this_call[:heard(place)] == 0
 
-  @this_call = Set.of([Event.heard(place)])
+  @this_call.clear()
+  @this_call[:heard(place)] = 0
 }
 
-// `route` is all that's been dialled on this call, ending with the move's button.
+// This had happened on the call by the time that `count` buttons had been dialled.
+pub spec fn Casebook.had_happened(self, event: Event, count: Int) -> Bool {
+  @this_call.get(event) is some(first) and first <= count
+}
+
+// Takes the call back to its first `count` buttons. The moves that came after were still made, but
+// they're no evidence for what happens next.
+pub fn Casebook.rewind(edit self, count: Size) {
+  claim identical(@cases, old @cases)
+  claim every event: Event {
+    @this_call.get(event)
+      == if (old self).had_happened(event, count) { (old @this_call).get(event) } else { none }
+  }
+
+  @this_call.retain((_, first) => first <= count)
+}
+
+// `route` is all that still counts on this call, ending with the move's button.
 pub fn Casebook.record(edit self, move: Move, route: [Button]) {
   claim every other: Move {
     if other != move { @cases.get(other) == (old @cases).get(other) }
@@ -54,6 +74,8 @@ pub fn Casebook.record(edit self, move: Move, route: [Button]) {
         or event == :heard(move.to))
   }
 
+  claim every event, first in @this_call { first == ((old @this_call).get(event) else route.size) }
+
   if edit @cases.get(move) is some(known) {
     if route.size < known.route.size {
       known = Case {
@@ -67,8 +89,8 @@ pub fn Casebook.record(edit self, move: Move, route: [Button]) {
     @cases[move] = Case { route, always_before: @this_call.keys() }
   }
 
-  @this_call.add(:pressed(move.from, move.button))
-  @this_call.add(:heard(move.to))
+  _ = @this_call.get_or_insert(:pressed(move.from, move.button), route.size)
+  _ = @this_call.get_or_insert(:heard(move.to), route.size)
 }
 
 fn Move.has_same_key(self, other: Move) -> Bool { @from == other.from and @button == other.button }

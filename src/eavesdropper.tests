@@ -12,22 +12,23 @@ pub data Walk { errand: Errand, head_start: u8, choices: Choices }
 pub type Choices = List<u8> where it.size <= 20
 pub type Walks = List<Walk> where it.size <= 8
 
-// Most of a menu's options are its first few.
-const likely_keys = "1112223334567890**"
+// Most of a menu's options are its first few. A `u` takes back a key.
+const likely_keys = "1112223334567890**uuuu"
 
-pub fn buttons_of(walk: Walk) -> List<Button> {
+pub fn keys_of(walk: Walk) -> Text {
   solution = tour.solution(walk.errand)
   var keys: Text = solution[..walk.head_start % (solution.size + 1)]
   for choice in walk.choices { keys.push(likely_keys[choice % likely_keys.size]) }
-  keypad.parse(keys) else panic("not buttons")
+  keys
 }
 
 pub data Entry { dialled: List<Button>, heard: Heard }
 
-pub data Played { game: Game = Game.new(), transcript: List<Entry> = [] }
+pub data Played { game: Game = Game.new(), errand: Errand = :pen, transcript: List<Entry> = [] }
 
 pub fn Played.ring(edit self, errand: Errand) {
   @game.ring(errand)
+  @errand = errand
   @transcript.push(Entry { dialled: [], heard: switchboard.greeting() })
 }
 
@@ -40,6 +41,25 @@ pub fn Played.press(edit self, button: Button) {
   }
 }
 
+// The caller hears again what they heard before the last key.
+pub fn Played.undo(edit self) {
+  @game.undo()
+  now = @transcript[@transcript.size - 1]
+  if now.dialled.is_empty() or now.place() == @errand.clerk { return }
+  earlier = @transcript.last_where(entry => entry.dialled.size == now.dialled.size - 1)
+  @transcript.push(earlier else panic("the call had no start"))
+}
+
+pub fn Played.type_keys(edit self, keys: Str) {
+  for key in keys.chars {
+    if key == 'u' {
+      @undo()
+    } else {
+      @press(Button.all.first_where(button => button.symbol == key) else panic("not a key"))
+    }
+  }
+}
+
 pub fn Played.make_call(edit self, errand: Errand, buttons: [Button]) {
   @ring(errand)
   for button in buttons { @press(button) }
@@ -47,7 +67,11 @@ pub fn Played.make_call(edit self, errand: Errand, buttons: [Button]) {
 
 pub fn play(walks: [Walk]) -> Played {
   var played = Played {}
-  for walk in walks { played.make_call(walk.errand, buttons_of(walk)) }
+  for walk in walks {
+    played.ring(walk.errand)
+    played.type_keys(keys_of(walk))
+  }
+
   played
 }
 
@@ -55,7 +79,8 @@ pub fn play(walks: [Walk]) -> Played {
 pub fn play_calls(calls: [Str]) -> Played {
   var played = Played {}
   for keys in calls {
-    played.make_call(:pen, keypad.parse(keys) else panic("not buttons"))
+    played.ring(:pen)
+    played.type_keys(keys)
   }
 
   played

@@ -3,6 +3,7 @@ import ./call { Call }
 import ./casebook { Case, Casebook, Event, Move }
 import ./errands { Errand, Pars }
 import ./keypad { Button }
+import ./keystrokes { has_dialled }
 import ./notebook { Finding, Notebook, is_part_of, place_of }
 import ./places { Place }
 import ./switchboard { Step, destination, heard_after, is_added, is_as_written, is_step_from }
@@ -18,19 +19,16 @@ pub type Game {
     was_dialled(@calls, route) and is_part_of(finding, heard_after(route))
   }
   // Whatever was heard at any point of any call is in the notebook, with a route that's no longer.
-  claim every call in @calls { is_written_up(@notebook, call.buttons) }
+  claim every route: [Button] {
+    if was_dialled(@calls, route) { is_written_up(@notebook, route) }
+  }
   // The casebook sums up just the moves that were made, and is keeping up with the latest call.
   claim sums_up(@casebook, @calls)
-  claim if @calls.last() is some(latest) {
-    every event: Event {
-      @casebook.this_call.has(event) == has_happened(latest.buttons, event)
-    }
-  }
+  claim if @calls.last() is some(latest) { keeps_up(@casebook, latest.buttons) }
 
+// It counts even if some of its buttons were then taken back.
 pub spec fn was_dialled(calls: [Call], route: [Button]) -> Bool {
-  any call in calls {
-    route.size <= call.buttons.size and call.buttons[..route.size] == route
-  }
+  any call in calls { has_dialled(call.keystrokes, route) }
 }
 
 // It happened in the course of dialling these buttons, from the start of a call.
@@ -39,6 +37,15 @@ pub spec fn has_happened(buttons: [Button], event: Event) -> Bool {
   last = buttons.last() else return false
   earlier = buttons[..buttons.size - 1]
   event == :pressed(destination(earlier).place, last) or has_happened(earlier, event)
+}
+
+spec fn keeps_up(history: Casebook, buttons: [Button]) -> Bool {
+  (every _, first in history.this_call { first <= buttons.size })
+    and every count in 0..=buttons.size {
+      every event: Event {
+        history.had_happened(event, count) == has_happened(buttons[..count], event)
+      }
+    }
 }
 
 // The player has dialled this route, and its last button made this move.
@@ -119,11 +126,9 @@ proof fn one_more_move(before: [Call], after: [Call], made: Move) {
   }
 }
 
-spec fn is_written_up(book: Notebook, buttons: [Button]) -> Bool {
-  every count in 0..=buttons.size {
-    every finding: Finding {
-      if is_part_of(finding, heard_after(buttons[..count])) { book.has_within(finding, count) }
-    }
+spec fn is_written_up(book: Notebook, route: [Button]) -> Bool {
+  every finding: Finding {
+    if is_part_of(finding, heard_after(route)) { book.has_within(finding, route.size) }
   }
 }
 
@@ -231,6 +236,8 @@ pub fn Game.press(edit self, button: Button) {
   claim @calls.size == last + 1 and @calls[..last] == (old @calls)[..last]
   claim @calls[last].errand == was.errand
   claim @calls[last].buttons == if was.is_over() { was.buttons } else { was.buttons + [button] }
+  claim @calls[last].keystrokes
+    == if was.is_over() { was.keystrokes } else { was.keystrokes + [:press(button)] }
   claim @calls == old @calls or @progress().is_past((old self).progress())
 
   edit call = @calls[@calls.size - 1]
@@ -242,6 +249,31 @@ pub fn Game.press(edit self, button: Button) {
   move = Move { from, button, to: call.place() }
   @casebook.record(move, call.buttons)
   proof one_more_move(old @calls, @calls, move)
+}
+
+// Takes back the latest call's last button. What it led to was still heard, so the notebook keeps
+// it.
+pub fn Game.undo(edit self) {
+  require not @calls.is_empty()
+
+  // The latest call loses just its last button, if it can, and there's no other change to the
+  // calls.
+  spec last = (old @calls).size - 1
+  spec was = (old @calls)[last]
+  claim @calls.size == last + 1 and @calls[..last] == (old @calls)[..last]
+  claim @calls[last].errand == was.errand
+  claim @calls[last].buttons
+    == if was.can_undo() { was.buttons[..was.buttons.size - 1] } else { was.buttons }
+  claim @calls[last].keystrokes
+    == if was.can_undo() { was.keystrokes + [:undo] } else { was.keystrokes }
+  claim @calls == old @calls or @progress().is_past((old self).progress())
+  claim identical(@notebook, old @notebook) and identical(@casebook.cases, old @casebook.cases)
+
+  edit call = @calls[@calls.size - 1]
+  if not call.can_undo() { return }
+
+  call.undo()
+  @casebook.rewind(call.buttons.size)
 }
 
 // The fewest buttons in which the player has done this errand, or none if it's still to do.
@@ -272,14 +304,14 @@ pub fn Game.calls_about(self, errand: Errand) -> Size {
   @calls.count(call => call.errand == errand)
 }
 
-// How far a game has got. It changes whenever the game does, since calls only ever grow.
-pub data Progress { calls: Size, buttons_in_last: Size? }
+// How far a game has got. It changes whenever the game does, since even an undo adds a keystroke.
+pub data Progress { calls: Size, keystrokes_in_last: Size? }
 
 // Each change takes a game past all that it was before, so it can't be mistaken for a saved one.
 spec fn Progress.is_past(self, earlier: Progress) -> Bool {
-  (@calls, @buttons_in_last else 0) > (earlier.calls, earlier.buttons_in_last else 0)
+  (@calls, @keystrokes_in_last else 0) > (earlier.calls, earlier.keystrokes_in_last else 0)
 }
 
 pub fn Game.progress(self) -> Progress {
-  Progress { calls: @calls.size, buttons_in_last: @calls.last()?.buttons.size }
+  Progress { calls: @calls.size, keystrokes_in_last: @calls.last()?.keystrokes.size }
 }

@@ -1,15 +1,8 @@
+import ./eavesdropper { play_calls }
 import ./notebook { Page }
 import ./places { Place }
 
-fn game_after(calls: [Str]) -> Game {
-  var game = Game.new()
-  for dialled in calls {
-    game.ring(:pen)
-    for button in keypad.parse(dialled) else panic("not buttons") { game.press(button) }
-  }
-
-  game
-}
+fn game_after(calls: [Str]) -> Game { play_calls(calls).game }
 
 fn found(game: Game, query: Str) -> List<Place> {
   game.notebook.search(query).map(page => page.recording.place)
@@ -50,6 +43,22 @@ test "a clerk reached on another errand doesn't count for either" {
 test "the best score is that of the shortest successful call" {
   expect game_after(["13", "211"]).best(:pen) is none
   expect game_after(["132332", "21332", "1", "21**132"]).best(:pen) == 5
+}
+
+test "a key that's taken back is no part of the score, and makes no new call" {
+  game = game_after(["2139u32"])
+  expect game.best(:pen) == 5 and game.calls_about(:pen) == 1
+}
+
+test "the notebook keeps what a key led to after it's taken back, and later routes leave it out" {
+  game = game_after(["2u13"])
+  expect game.notebook.pages().map(page => keypad.spell(page.route)) == ["", "1", "13", "2"]
+  expect game.notebook.destinations(:main, :two) == [:sales]
+}
+
+test "a key in place of one that was taken back is still progress" {
+  progress = ["13", "13u", "13u2"].map(keys => game_after([keys]).progress())
+  expect Set.of(progress).size == 3
 }
 
 fn lines_of(page: Page) -> List<Text> {

@@ -12,3 +12,9 @@ pub spec fn remaining(keystrokes: [Keystroke]) -> [Button] {
     :undo => before[..max(before.size - 1, 0)]
   }
 }
+
+// At some moment, just these buttons stood on the display.
+pub spec fn has_dialled(keystrokes: [Keystroke], route: [Button]) -> Bool {
+  route == remaining(keystrokes)
+    or (keystrokes.size > 0 and has_dialled(keystrokes[..keystrokes.size - 1], route))
+}

@@ -19,6 +19,10 @@ test "a key is crossed off at its own menu, whichever call it was pressed on" {
   expect keys_after(["13", "11"], "branch 1") == ["Your local branch 1"]
 }
 
+test "a key that was taken back stays crossed off, and what it read out stays listed" {
+  expect keys_after(["13uu"]) == keys_after(["13"])
+}
+
 test "a search covers the heading, the key and the label, but not the route or the speech" {
   expect keys_after(["13"], "cards") == ["Everyday banking 1"]
   expect keys_after(["13"], "* BRANCH delight:") == ["Your local branch *"]

@@ -67,6 +67,15 @@ test "the route is the earliest of the shortest, and the evidence comes in its o
     .ends_with("78132: pressed 7 at Main menu; pressed 8 at Main menu; pressed 1 at Main menu")
 }
 
+test "a key that was taken back can make an oddity, but isn't evidence for a later one" {
+  expect summary(play_calls(["132uuu21332"])) == summary(play_calls(["132", "21332"]))
+  expect summary(play_calls(["21uu132", "21332"])) == summary(play_calls(["132", "21332"]))
+}
+
+test "taking back a key leaves the evidence of an earlier press of it" {
+  expect summary(play_calls(["177u32", "21332"])) == summary(play_calls(["1732", "21332"]))
+}
+
 test "a search covers the heading, key, label and place, but not the route or the evidence" {
   game = play_calls(["132", "21332"]).game
   (query, places) = each(
@@ -92,11 +101,12 @@ test "a key that wasn't read out has no label" {
 }
 
 // Few generated calls happen to find an oddity, so these start them off with some.
-const openings: List<Text> = ["", "132332", "412**1", "522*132"]
+const openings: List<Text> = ["", "132332", "412**1", "522*132", "132u2uuu21332"]
 
 test "they're the ones that an eavesdropper would list" (walks: Walks, opening: u8) {
   var played = play(walks)
-  played.make_call(:pen, keypad.parse(openings[opening % openings.size]) else panic("not buttons"))
+  played.ring(:pen)
+  played.type_keys(openings[opening % openings.size])
   expect forks_in(played) == played.forks()
 }
 

@@ -2,7 +2,7 @@
 // eavesdropper's transcript after each key.
 import extra/term_ui as ui
 import ./app { App }
-import ./eavesdropper { Played, Walks, buttons_of, tidy }
+import ./eavesdropper { Played, Walks, keys_of, tidy }
 import ./errands { Errand }
 import ./game { Game }
 import ./keypad { Button }
@@ -117,7 +117,12 @@ test "the screen shows just what's said, the arrows that were earned and the low
   mistaken: Errand?,
 ) {
   set_time_limit(120s)
-  check_calls(walks.map(walk => (mistaken else walk.errand, buttons_of(walk))))
+
+  // The screen has no key for undo yet.
+  check_calls(walks.map(walk => {
+    buttons = keypad.parse(keys_of(walk).replace("u", "")) else panic("not buttons")
+    (mistaken else walk.errand, buttons)
+  }))
 }
 
 test "every errand can be done at the keyboard, and a worse call doesn't spoil the score" {
