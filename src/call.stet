@@ -19,9 +19,24 @@ pub type Call {
   claim every count, line in @lines { line == destination(@buttons[..count]) }
   // No button is counted once a clerk has answered or the line has gone dead.
   claim is_one_call(@buttons)
+  // A keystroke that did nothing isn't kept.
+  claim is_playable(@errand, @keystrokes)
 
 pub spec fn is_one_call(buttons: [Button]) -> Bool {
   every count in 0..buttons.size { destination(buttons[..count]).place.kind == :menu }
+}
+
+// This keystroke does something, on a call about this errand that has these buttons.
+spec fn takes_effect(errand: Errand, buttons: [Button], keystroke: Keystroke) -> Bool {
+  place = destination(buttons).place
+  match keystroke {
+    :press(_) => place.kind == :menu
+    :undo => buttons.size > 0 and place != errand.clerk
+  }
+}
+
+pub spec fn is_playable(errand: Errand, keystrokes: [Keystroke]) -> Bool {
+  every at, keystroke in keystrokes { takes_effect(errand, remaining(keystrokes[..at]), keystroke) }
 }
 
 pub fn Call.new(errand: Errand) -> Call { Call { errand } }

@@ -218,6 +218,7 @@ pub fn Game.new() -> Game { Game {} }
 pub fn Game.ring(edit self, errand: Errand) {
   claim @calls.size == (old @calls).size + 1 and @calls[..@calls.size - 1] == old @calls
   claim @calls.last() is some(latest) and latest.errand == errand and latest.buttons.is_empty()
+  claim @calls[@calls.size - 1].keystrokes.is_empty()
   claim @progress().is_past((old self).progress())
 
   call = Call.new(errand)

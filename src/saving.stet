@@ -1,9 +1,10 @@
 // The saved game. It holds only what was dialled, since replaying that gives back everything else.
+// That includes the keys that were taken back, or the notebook would lose what they led to.
 import json { Json }
-import ./call { is_one_call }
+import ./call { is_playable }
 import ./errands { Errand }
 import ./game { Game }
-import ./keypad { Button }
+import ./keystrokes { Keystroke }
 
 // Raise this when a released menu is rewired, or says something new. Old calls would otherwise be
 // replayed through the new menus, and would fill the notebook with things that the player has never
@@ -24,15 +25,19 @@ spec fn is_record_of(saved: SavedGame, game: Game) -> Bool {
   saved.edition == edition
     and saved.calls.size == game.calls.size
     and every at, call in game.calls {
-      saved.calls[at].errand == call.errand and keypad.spells(saved.calls[at].dialled, call.buttons)
+      saved.calls[at].errand == call.errand
+        and keystrokes.spells(saved.calls[at].dialled, call.keystrokes)
     }
 }
 
 fn record(game: Game) -> SavedGame {
   claim is_record_of(result, game)
 
-  calls =
-    game.calls.map(call => SavedCall { errand: call.errand, dialled: keypad.spell(call.buttons) })
+  calls = game.calls.map(call => SavedCall {
+    errand: call.errand,
+    dialled: keystrokes.spell(call.keystrokes),
+  })
+
   SavedGame { edition, calls }
 }
 
@@ -71,26 +76,30 @@ fn replay(saved: SavedGame) -> Game {
       if is_record_of(saved, played) { game.calls == played.calls[..at] }
     }
 
-    buttons = keypad.parse(call.dialled) else fail Unreadable.damaged
-    replay_call(edit game, call.errand, buttons)
+    typed = keystrokes.parse(call.dialled) else fail Unreadable.damaged
+    replay_call(edit game, call.errand, typed)
   }
 
   game
 }
 
-fn replay_call(edit game: Game, errand: Errand, buttons: [Button]) {
+fn replay_call(edit game: Game, errand: Errand, typed: [Keystroke]) {
   spec last = (old game.calls).size
   claim game.calls.size == last + 1 and game.calls[..last] == old game.calls
   claim game.calls[last].errand == errand
-  claim if is_one_call(buttons) { succeeds }
-  claim if succeeds { game.calls[last].buttons == buttons }
+  claim if is_playable(errand, typed) { succeeds }
+  claim if succeeds { game.calls[last].keystrokes == typed }
 
   game.ring(errand)
-  for button in buttons {
+  for keystroke in typed {
     invariant game.calls[last].errand == errand
 
-    if game.calls[game.calls.size - 1].is_over() { fail Unreadable.damaged }
-    game.press(button)
+    latest = game.calls[game.calls.size - 1]
+    match keystroke {
+      :press(button) if not latest.is_over() => game.press(button)
+      :undo if latest.can_undo() => game.undo()
+      else => fail Unreadable.damaged
+    }
   }
 }
 

@@ -1,5 +1,6 @@
 import codec
 import sha256
+import ./eavesdropper { Walks, play, play_calls }
 import ./keypad { Button }
 import ./places { Place }
 import ./switchboard { Heard, Line, Recording }
@@ -16,6 +17,27 @@ test "a game reads back with the same calls, scores and notebook" (
 
   loaded = decode(encode(game))
   expect loaded.calls == game.calls and loaded.notebook.pages() == game.notebook.pages()
+}
+
+test "a game with undos reads back with the same calls, and its notes in the same order" (
+  walks: Walks,
+) {
+  game = play(walks).game
+  loaded = decode(encode(game))
+  expect loaded.calls == game.calls and loaded.notebook.pages() == game.notebook.pages()
+  expect loaded.casebook.cases.entry_list() == game.casebook.cases.entry_list()
+}
+
+test "an undo is saved in its place in the call, unless it did nothing" {
+  expect encode(play_calls(["u211u332u"]).game)
+    == `{"edition":1,"calls":[{"errand":"pen","dialled":"211u332"}]}`
+}
+
+test "a file with an undo that would have done nothing is refused" {
+  dialled = each("u", "1uu", "21332u")
+  expect decode(
+    `{"edition":1,"calls":[{"errand":"pen","dialled":"` + dialled + `"}]}`
+  ) fails :damaged
 }
 
 test "a saved game is a list of calls" {
