@@ -4,6 +4,7 @@ import server/scenarios {
   HostProcess, becomes_true, power_loss, read_file, run_command, set_disk_fault, start_command,
   wait, write_file,
 }
+import ./undoing { old_save }
 
 const notebook_file = "state/reach-a-human-being/calls.json"
 const leave_full_screen = "\x1b[?1049l"
@@ -142,6 +143,43 @@ test "the loose ends and the oddities are the same after a quit" with scenarios 
     expect screen(second) == loose_ends
     press(second, "\tdoreen", "1 oddity")
     expect screen(second) == oddities
+  })
+}
+
+test "an undo adds no call to an old save, before or after a quit" with scenarios {
+  on_machine(() => {
+    write_file(notebook_file, old_save)
+    for keys in ["\r2139u32u\r", ""] {
+      player = start_game()
+      press(player, keys, "1 of 8 done")
+      words = screen(player).words().list().join(" ")
+      expect words.contains("Return a pen 1 5 5 ★") and words.contains("Unblock your card 6 8")
+      player.type_text("q")
+      expect player.wait_for_exit(10s) == 0
+    }
+  })
+}
+
+test "an undo is saved like any key, even if the call is then as long as it was" with scenarios {
+  on_machine(() => {
+    player = start_game()
+    var typed = ""
+    player.type_text("\r")
+    for keys in ["13", "u1", "2u", "u"] {
+      player.type_text(keys)
+      typed.add(keys)
+      wait(300ms)
+      expect read_file(notebook_file) == saved_as([typed])
+    }
+  })
+}
+
+test "what was heard after a key that's taken back outlasts a quit" with scenarios {
+  on_machine(() => {
+    first = start_game()
+    first.type_text("\r132uuuq")
+    expect first.wait_for_exit(10s) == 0
+    press(start_game(), "ntrolley", "Imagine a card")
   })
 }
 

@@ -5,7 +5,7 @@ import ./app { App }
 import ./eavesdropper { Played, Walks, keys_of, tidy }
 import ./errands { Errand }
 import ./game { Game }
-import ./keypad { Button }
+import ./keypad
 import ./places { Place }
 import ./switchboard { Prompt }
 import ./tour
@@ -78,6 +78,14 @@ fn expected_call(played: Played, errand: Errand, number: Size) -> Text {
   tidy(parts.join(" "))
 }
 
+fn expected_help(played: Played, errand: Errand) -> Text {
+  entry = played.transcript.last() else panic("nobody has rung")
+  always = "r redial escape hang up n notebook h hint q quit"
+  if entry.place() == errand.clerk { return "enter carry on {always}" }
+  if entry.place().kind is not :menu { return "u undo {always}" }
+  if entry.dialled.is_empty() { "0 to 9 dial {always}" } else { "0 to 9 dial u undo {always}" }
+}
+
 // `scores` has one for each call about the errand, which is none if the call didn't succeed.
 fn expected_errand_row(errand: Errand, scores: [Size?]) -> Text {
   row = "{errand.title} {scores.size} {par(errand)}"
@@ -85,21 +93,22 @@ fn expected_errand_row(errand: Errand, scores: [Size?]) -> Text {
   "{row} {best} {if best == par(errand) { "★ at par" } else { "✓ done" }}"
 }
 
-fn check_calls(calls: [(Errand, List<Button>)]) {
+fn check_calls(calls: [(Errand, Text)]) {
   var player = Player.new()
   var played = Played {}
   var scores = Map.of(Errand.all, errand => (errand, List<Size?>()))
-  for (errand, buttons) in calls {
+  for (errand, typed) in calls {
     var keys = up.repeat(Errand.all.size) + down.repeat(Int(errand)) + "\r"
     played.ring(errand)
-    for count in 0..=buttons.size {
+    for count in 0..=typed.size {
       rows = player.after(keys)
       expect rows[..rows.size - 1].join(" ")
         == expected_call(played, errand, scores[errand].size + 1)
+      expect rows[rows.size - 1] == expected_help(played, errand)
 
-      button = buttons.get(count) else break
-      keys = "{button.symbol}"
-      played.press(button)
+      if count == typed.size { break }
+      keys = typed[count..count + 1]
+      played.type_keys(keys)
     }
 
     last = played.transcript[played.transcript.size - 1]
@@ -118,19 +127,13 @@ test "the screen shows just what's said, the arrows that were earned and the low
 ) {
   set_time_limit(120s)
 
-  // The screen has no key for undo yet.
-  check_calls(walks.map(walk => {
-    buttons = keypad.parse(keys_of(walk).replace("u", "")) else panic("not buttons")
-    (mistaken else walk.errand, buttons)
-  }))
+  check_calls(walks.map(walk => (mistaken else walk.errand, keys_of(walk))))
 }
 
 test "every errand can be done at the keyboard, and a worse call doesn't spoil the score" {
-  var calls = List<(Errand, List<Button>)>()
+  var calls = List<(Errand, Text)>()
   for detour in ["77", "", "8"] {
-    for errand in Errand.all {
-      calls.push((errand, keypad.parse(detour + tour.solution(errand)) else panic("not buttons")))
-    }
+    for errand in Errand.all { calls.push((errand, detour + tour.solution(errand))) }
   }
 
   check_calls(calls)

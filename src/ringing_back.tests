@@ -71,6 +71,10 @@ test "a loose end stops at its menu, and is still one until its key is pressed" 
   expect not player.after("{escape}1n\tcards").join(" ").contains("Everyday banking 1")
 }
 
+test "ringing back reaches a page whose key was taken back" {
+  check_same_as_by_hand(Player.new(), "\r132uu", "trolley", "132")
+}
+
 test "the main menu's page just rings" { check_same_as_by_hand(Player.new(), "\r13", up + up, "") }
 
 test "with no entry, Enter does nothing" {

@@ -40,7 +40,7 @@ test "Enter rings the bank, and digits move through its menus" {
 
 test "the help line says that digits dial, until the call is over" {
   expect row_with(screen_after("\r13"), "quit")
-    == "0 to 9 dial r redial escape hang up n notebook h hint q quit"
+    == "0 to 9 dial u undo r redial escape hang up n notebook h hint q quit"
   expect not screen_after("\r211").contains("0 to 9")
 }
 
@@ -205,6 +205,10 @@ test "a call's menu scrolls, and each new reply starts at its top" {
   key = each("1", "7", "*", "r")
   expect screen_after(before + page_down, short) != screen_after(before, short)
   expect screen_after(before + page_down + key, short) == screen_after(before + key, short)
+}
+
+test "the reply that an undo brings back starts at its top" {
+  expect screen_after("\r1{page_down}3{page_down}u", (80, 8)) == screen_after("\r13u", (80, 8))
 }
 
 test "the arrows choose an errand, and another errand's clerk is no help" {

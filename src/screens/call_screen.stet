@@ -34,6 +34,7 @@ pub fn show(edit app: App) {
     app.ring()
   }
 
+  if app.latest_call().can_undo() and ui.is_pressed(:char('u'), help: "undo") { app.game.undo() }
   if ui.is_pressed(:char('r'), help: "redial") { app.ring() }
   if ui.is_pressed(:escape, help: "hang up") { app.hang_up() }
 }
@@ -43,7 +44,7 @@ fn earpiece(call: Call, game: Game, par: Size) {
   place = heard.recording.place
   title = place.heading()
   ui.panel(title, padding: (1, 0), border_style: styles.of_department(place.department), () => {
-    // A new name for each call and button, so that each reply starts at its top on a small screen.
+    // A new name for each call and keystroke, so each reply starts at its top on a small screen.
     ui.scroll("reply {game.progress()}", takes_focus: false, () => ui.column(gap: 1, () => {
       if heard.step is some(step) and not step.remark.is_empty() {
         ui.text(step.remark, style: styles.remark)
