@@ -8,9 +8,10 @@ import ./notebook { Finding, Notebook, is_part_of, place_of }
 import ./places { Place }
 import ./switchboard { Step, destination, heard_after, is_added, is_as_written, is_step_from }
 
-// Only the last call can still be on the line.
+// Only the last call can still be on the line. The calls are Frozen, since the interface copies the
+// game at every key.
 pub type Game {
-  pub readonly calls: List<Call> = [],
+  pub readonly calls: List<Frozen<Call>> = [],
   pub readonly notebook: Notebook = Notebook.new(),
   pub readonly casebook: Casebook = Casebook.new(),
 }
@@ -27,7 +28,7 @@ pub type Game {
   claim if @calls.last() is some(latest) { keeps_up(@casebook, latest.buttons) }
 
 // It counts even if some of its buttons were then taken back.
-pub spec fn was_dialled(calls: [Call], route: [Button]) -> Bool {
+pub spec fn was_dialled(calls: [Frozen<Call>], route: [Button]) -> Bool {
   any call in calls { has_dialled(call.keystrokes, route) }
 }
 
@@ -49,14 +50,14 @@ spec fn keeps_up(history: Casebook, buttons: [Button]) -> Bool {
 }
 
 // The player has dialled this route, and its last button made this move.
-pub spec fn was_made_by(calls: [Call], move: Move, route: [Button]) -> Bool {
+pub spec fn was_made_by(calls: [Frozen<Call>], move: Move, route: [Button]) -> Bool {
   opaque
 
   was_dialled(calls, route) and has_led(route, route.size - 1, move.from, move.button, move.to)
 }
 
 // It had happened earlier in the call, every time that the move was made.
-pub spec fn always_came_before(calls: [Call], move: Move, event: Event) -> Bool {
+pub spec fn always_came_before(calls: [Frozen<Call>], move: Move, event: Event) -> Bool {
   opaque
 
   every route: [Button] {
@@ -64,7 +65,7 @@ pub spec fn always_came_before(calls: [Call], move: Move, event: Event) -> Bool 
   }
 }
 
-spec fn sums_up(history: Casebook, calls: [Call]) -> Bool {
+spec fn sums_up(history: Casebook, calls: [Frozen<Call>]) -> Bool {
   (every move, known in history.cases { was_made_by(calls, move, known.route) })
     and (every move: Move {
       every route: [Button] {
@@ -81,7 +82,7 @@ spec fn sums_up(history: Casebook, calls: [Call]) -> Bool {
 }
 
 // Ringing makes no move.
-proof fn no_more_moves(before: [Call], after: [Call]) {
+proof fn no_more_moves(before: [Frozen<Call>], after: [Frozen<Call>]) {
   require after.size == before.size + 1 and after[..before.size] == before
   require after[before.size].buttons.is_empty()
   claim every move: Move {
@@ -98,7 +99,7 @@ proof fn no_more_moves(before: [Call], after: [Call]) {
 }
 
 // A press makes just one move, by just one new route.
-proof fn one_more_move(before: [Call], after: [Call], made: Move) {
+proof fn one_more_move(before: [Frozen<Call>], after: [Frozen<Call>], made: Move) {
   require before.size == after.size > 0 and before[..before.size - 1] == after[..after.size - 1]
 
   spec dialled = after[after.size - 1].buttons
@@ -224,7 +225,7 @@ pub fn Game.ring(edit self, errand: Errand) {
   call = Call.new(errand)
   @notebook.write(call.heard(), call.buttons)
   @casebook.start_call(call.place())
-  @calls.push(call)
+  @calls.push(Frozen.of(call))
   proof no_more_moves(old @calls, @calls)
 }
 
@@ -245,7 +246,7 @@ pub fn Game.press(edit self, button: Button) {
   if call.is_over() { return }
 
   from = call.place()
-  call.press(button)
+  call.edit_value(live => live.press(button))
   @notebook.write(call.heard(), call.buttons)
   move = Move { from, button, to: call.place() }
   @casebook.record(move, call.buttons)
@@ -273,7 +274,7 @@ pub fn Game.undo(edit self) {
   edit call = @calls[@calls.size - 1]
   if not call.can_undo() { return }
 
-  call.undo()
+  call.edit_value(live => live.undo())
   @casebook.rewind(call.buttons.size)
 }
 

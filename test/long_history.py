@@ -23,6 +23,7 @@ def wander():
 calls = [{"errand": "pen", "dialled": wander()} for _ in range(CALLS)]
 calls.append({"errand": "pen", "dialled": "132332"})
 calls.append({"errand": "pen", "dialled": "*" * 100_000})
+calls.append({"errand": "pen", "dialled": "*" * 100_000 + "2u" * 50_000 + "u" * 100_000})
 os.makedirs(os.path.dirname(FILE))
 with open(FILE, "w") as file:
     json.dump({"edition": 1, "calls": calls}, file)
@@ -54,6 +55,8 @@ try:
     press(b"", b"Things", limit=30)
     press(b"\r", b"eventually")
     press(b"2", b"specially")
+    press(b"u", b"eventually")
+    press(b"2", b"specially")
     press(b"n", b"Notebook")
     press(b"\t", b"Route:")
     press(b"\t", b"vidence")
@@ -70,4 +73,4 @@ finally:
 
 with open(FILE) as file:
     saved = json.load(file)["calls"]
-assert saved[:-2] == calls and [call["dialled"] for call in saved[-2:]] == ["2", "132332"]
+assert saved[:-2] == calls and [call["dialled"] for call in saved[-2:]] == ["2u2", "132332"]
