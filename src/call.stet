@@ -1,7 +1,7 @@
 // One telephone call, from the first ring.
 import ./errands { Errand, Pars }
 import ./keypad { Button }
-import ./keystrokes { Keystroke, remaining }
+import ./keystrokes { Keystroke, has_dialled, remaining }
 import ./places { Place }
 import ./switchboard { Heard, Line, destination, heard_after }
 
@@ -19,6 +19,9 @@ pub type Call {
   claim every count, line in @lines { line == destination(@buttons[..count]) }
   // No button is counted once a clerk has answered or the line has gone dead.
   claim is_one_call(@buttons)
+  claim every route: [Button] {
+    if has_dialled(@keystrokes, route) { is_one_call(route) }
+  }
   // A keystroke that did nothing isn't kept.
   claim is_playable(@errand, @keystrokes)
 

@@ -3,7 +3,7 @@ import ./call { Call }
 import ./casebook { Case, Casebook, Event, Move }
 import ./errands { Errand, Pars }
 import ./keypad { Button }
-import ./keystrokes { has_dialled }
+import ./keystrokes { Keystroke, has_dialled }
 import ./notebook { Finding, Notebook, is_part_of, place_of }
 import ./places { Place }
 import ./switchboard { Step, destination, heard_after, is_added, is_as_written, is_step_from }
@@ -30,6 +30,20 @@ pub type Game {
 // It counts even if some of its buttons were then taken back.
 pub spec fn was_dialled(calls: [Frozen<Call>], route: [Button]) -> Bool {
   any call in calls { has_dialled(call.keystrokes, route) }
+}
+
+// Whatever comes before the end of a route that was dialled was dialled too.
+pub proof fn dialled_on_the_way(calls: [Frozen<Call>], route: [Button], count: Int) {
+  require was_dialled(calls, route) and 0 <= count <= route.size
+  claim was_dialled(calls, route[..count])
+
+  prove every call in calls {
+    if has_dialled(call.keystrokes, route) { has_dialled(call.keystrokes, route[..count]) }
+  } by {
+    if has_dialled(call.keystrokes, route) {
+      keystrokes.passes_through(call.keystrokes, route, count)
+    }
+  }
 }
 
 // It happened in the course of dialling these buttons, from the start of a call.
@@ -81,10 +95,31 @@ spec fn sums_up(history: Casebook, calls: [Frozen<Call>]) -> Bool {
     }
 }
 
-// Ringing makes no move.
+// A keystroke adds no route but the one that it leaves on the display.
+proof fn one_more_route(before: [Frozen<Call>], after: [Frozen<Call>], keystroke: Keystroke) {
+  require before.size == after.size > 0 and before[..before.size - 1] == after[..after.size - 1]
+
+  spec last = after.size - 1
+
+  require after[last].keystrokes == before[last].keystrokes + [keystroke]
+
+  claim every route: [Button] {
+    was_dialled(after, route) == (was_dialled(before, route) or route == after[last].buttons)
+  }
+
+  prove after[last].keystrokes[..after[last].keystrokes.size - 1] == before[last].keystrokes
+  prove every route: [Button] {
+    has_dialled(after[last].keystrokes, route)
+      == (has_dialled(before[last].keystrokes, route) or route == after[last].buttons)
+  }
+}
+
+// Ringing makes no move, and nor does an undo.
 proof fn no_more_moves(before: [Frozen<Call>], after: [Frozen<Call>]) {
-  require after.size == before.size + 1 and after[..before.size] == before
-  require after[before.size].buttons.is_empty()
+  require every route: [Button] {
+    route.is_empty() or was_dialled(after, route) == was_dialled(before, route)
+  }
+
   claim every move: Move {
     every route: [Button] {
       was_made_by(after, move, route) == was_made_by(before, move, route)
@@ -99,12 +134,16 @@ proof fn no_more_moves(before: [Frozen<Call>], after: [Frozen<Call>]) {
 }
 
 // A press makes just one move, by just one new route.
-proof fn one_more_move(before: [Frozen<Call>], after: [Frozen<Call>], made: Move) {
-  require before.size == after.size > 0 and before[..before.size - 1] == after[..after.size - 1]
+proof fn one_more_move(
+  before: [Frozen<Call>],
+  after: [Frozen<Call>],
+  made: Move,
+  dialled: [Button],
+) {
+  require every route: [Button] {
+    was_dialled(after, route) == (was_dialled(before, route) or route == dialled)
+  }
 
-  spec dialled = after[after.size - 1].buttons
-
-  require dialled == before[before.size - 1].buttons + [made.button]
   require has_led(dialled, dialled.size - 1, made.from, made.button, made.to)
 
   claim every move: Move {
@@ -120,10 +159,6 @@ proof fn one_more_move(before: [Frozen<Call>], after: [Frozen<Call>], made: Move
         == (always_came_before(before, move, event)
           and (move != made or has_happened(dialled[..dialled.size - 1], event)))
     }
-  }
-
-  prove every route: [Button] {
-    was_dialled(after, route) == (was_dialled(before, route) or route == dialled)
   }
 }
 
@@ -160,13 +195,7 @@ pub proof fn pages_are_the_notes(game: Game, finding: Finding, route: [Button]) 
     count = if finding is :outcome(_, _) { route.size - 1 } else { route.size }
     recording = heard_after(route[..count]).recording
     prove recording.place == place_of(finding)
-    prove every call in game.calls {
-      if route.size <= call.buttons.size and call.buttons[..route.size] == route {
-        call.buttons[..count] == route[..count]
-          and game.notebook.has_within(:recording(recording), count)
-      }
-    }
-
+    dialled_on_the_way(game.calls, route, count)
     prove game.notebook.notes.has(:recording(recording))
   }
 }
@@ -181,34 +210,26 @@ pub spec fn has_led(buttons: [Button], at: Int, from: Place, button: Button, to:
 
 // The arrow beside an option stands for just the places that the player has reached by it.
 pub proof fn arrows_are_earned(game: Game, from: Place, button: Button, to: Place) {
-  claim game.notebook.destinations(from, button).has(to) == any call in game.calls {
-    any at in 0..call.buttons.size { has_led(call.buttons, at, from, button, to) }
-  }
+  spec move = Move { from, button, to }
+  spec was_made = any route: [Button] { was_made_by(game.calls, move, route) }
+  claim game.notebook.destinations(from, button).has(to) == was_made
 
   prove every step: Step {
     if step.from == from and step.button == button and game.notebook.notes.has(:outcome(step, to)) {
-      any call in game.calls {
-        any at in 0..call.buttons.size { has_led(call.buttons, at, from, button, to) }
-      }
+      was_made
     }
   } by {
     route = game.notebook.notes[:outcome(step, to)]
     notes_give_nothing_away(game, :outcome(step, to), route)
-    prove every call in game.calls {
-      if route.size <= call.buttons.size and call.buttons[..route.size] == route {
-        has_led(call.buttons, route.size - 1, from, button, to)
-      }
-    }
+    prove was_made_by(game.calls, move, route)
   }
 
-  prove every call in game.calls {
-    every at in 0..call.buttons.size {
-      if has_led(call.buttons, at, from, button, to) {
-        heard_after(call.buttons[..at + 1]).step is some(step)
-          and step.from == from
-          and step.button == button
-          and game.notebook.notes.has(:outcome(step, to))
-      }
+  prove every route: [Button] {
+    if was_made_by(game.calls, move, route) {
+      heard_after(route).step is some(step)
+        and step.from == from
+        and step.button == button
+        and game.notebook.notes.has(:outcome(step, to))
     }
   }
 }
@@ -250,7 +271,17 @@ pub fn Game.press(edit self, button: Button) {
   @notebook.write(call.heard(), call.buttons)
   move = Move { from, button, to: call.place() }
   @casebook.record(move, call.buttons)
-  proof one_more_move(old @calls, @calls, move)
+  proof one_more_route(old @calls, @calls, :press(button))
+  prove @calls[last].buttons[..was.buttons.size] == was.buttons
+  prove every event: Event {
+    (old @casebook).this_call.has(event) == has_happened(was.buttons, event)
+  } by {
+    prove was.buttons[..was.buttons.size] == was.buttons
+    prove (old @casebook).this_call.has(event)
+      == (old @casebook).had_happened(event, was.buttons.size)
+  }
+
+  proof one_more_move(old @calls, @calls, move, @calls[last].buttons)
 }
 
 // Takes back the latest call's last button. What it led to was still heard, so the notebook keeps
@@ -271,11 +302,24 @@ pub fn Game.undo(edit self) {
   claim @calls == old @calls or @progress().is_past((old self).progress())
   claim identical(@notebook, old @notebook) and identical(@casebook.cases, old @casebook.cases)
 
+  // It costs the player no call, and neither wins a score nor takes one away.
+  claim every errand: Errand { @calls_about(errand) == (old self).calls_about(errand) }
+  claim every errand: Errand { @best(errand) == (old self).best(errand) }
+
   edit call = @calls[@calls.size - 1]
   if not call.can_undo() { return }
 
   call.edit_value(live => live.undo())
   @casebook.rewind(call.buttons.size)
+  proof one_more_route(old @calls, @calls, :undo)
+  prove was_dialled(old @calls, was.buttons)
+  proof dialled_on_the_way(old @calls, was.buttons, was.buttons.size - 1)
+  proof no_more_moves(old @calls, @calls)
+  prove not was.is_success() and not @calls[last].is_success()
+  prove every errand: Errand {
+    @calls.filter(other => other.errand == errand and other.is_success())
+      == (old @calls).filter(other => other.errand == errand and other.is_success())
+  }
 }
 
 // The fewest buttons in which the player has done this errand, or none if it's still to do.

@@ -31,6 +31,21 @@ pub spec fn has_dialled(keystrokes: [Keystroke], route: [Button]) -> Bool {
     or (keystrokes.size > 0 and has_dialled(keystrokes[..keystrokes.size - 1], route))
 }
 
+// A route is only ever reached a button at a time.
+pub proof fn passes_through(keystrokes: [Keystroke], route: [Button], count: Int) {
+  require has_dialled(keystrokes, route) and 0 <= count <= route.size
+  claim has_dialled(keystrokes, route[..count])
+
+  if count < route.size {
+    earlier = keystrokes[..keystrokes.size - 1]
+    passes_through(
+      earlier,
+      if has_dialled(earlier, route) { route } else { remaining(earlier) },
+      count,
+    )
+  }
+}
+
 pub spec fn spells(text: Str, keystrokes: [Keystroke]) -> Bool {
   text.size == keystrokes.size
     and every at, keystroke in keystrokes { Int(text[at]) == Int(keystroke.symbol()) }

@@ -2,7 +2,7 @@
 import ./call { is_one_call }
 import ./casebook { Event, Move }
 import ./game {
-  Game, always_came_before, was_made_by, arrows_are_earned, has_happened, has_led,
+  Game, always_came_before, was_made_by, arrows_are_earned, dialled_on_the_way, has_happened,
   notes_give_nothing_away, was_dialled,
 }
 import ./keypad { Button }
@@ -65,10 +65,10 @@ spec fn was_read_out(game: Game, menu: Place, prompt: Prompt) -> Bool {
 }
 
 spec fn was_pressed(game: Game, menu: Place, button: Button) -> Bool {
-  any call in game.calls {
-    any at in 0..call.buttons.size {
-      call.buttons[at] == button and destination(call.buttons[..at]).place == menu
-    }
+  any route: [Button] {
+    was_dialled(game.calls, route)
+      and route.last() == button
+      and destination(route[..route.size - 1]).place == menu
   }
 }
 
@@ -79,14 +79,15 @@ proof fn presses_leave_arrows(game: Game, menu: Place, button: Button) {
     arrows_are_earned(game, menu, button, to)
   }
 
-  prove every call in game.calls {
-    every at in 0..call.buttons.size {
-      if call.buttons[at] == button and destination(call.buttons[..at]).place == menu {
-        not game.notebook.destinations(menu, button).is_empty()
-      }
+  prove every route: [Button] {
+    if was_dialled(game.calls, route)
+        and route.last() == button
+        and destination(route[..route.size - 1]).place == menu {
+      not game.notebook.destinations(menu, button).is_empty()
     }
   } by {
-    to = destination(call.buttons[..at + 1]).place
+    to = destination(route).place
+    prove was_made_by(game.calls, Move { from: menu, button, to }, route)
     arrows_are_earned(game, menu, button, to)
   }
 }
@@ -115,12 +116,6 @@ proof fn pages_have_the_prompts(game: Game, menu: Place, prompt: Prompt) {
   } by {
     recording = heard_after(route).recording
     prove recording.place == menu
-    prove every call in game.calls {
-      if route.size <= call.buttons.size and call.buttons[..route.size] == route {
-        game.notebook.has_within(:recording(recording), route.size)
-      }
-    }
-
     prove game.notebook.notes.has(:recording(recording))
   }
 }
@@ -176,13 +171,7 @@ pub proof fn oddities_are_the_forks(game: Game, move: Move) {
     count = known.route.size - 1
     recording = heard_after(known.route[..count]).recording
     prove recording.place == move.from
-    prove every call in game.calls {
-      if known.route.size <= call.buttons.size and call.buttons[..known.route.size] == known.route {
-        call.buttons[..count] == known.route[..count]
-          and game.notebook.has_within(:recording(recording), count)
-      }
-    }
-
+    dialled_on_the_way(game.calls, known.route, count)
     prove game.notebook.notes.has(:recording(recording))
   }
 }
