@@ -106,12 +106,6 @@ proof fn one_more_route(before: [Frozen<Call>], after: [Frozen<Call>], keystroke
   claim every route: [Button] {
     was_dialled(after, route) == (was_dialled(before, route) or route == after[last].buttons)
   }
-
-  prove after[last].keystrokes[..after[last].keystrokes.size - 1] == before[last].keystrokes
-  prove every route: [Button] {
-    has_dialled(after[last].keystrokes, route)
-      == (has_dialled(before[last].keystrokes, route) or route == after[last].buttons)
-  }
 }
 
 // Ringing makes no move, and nor does an undo.
@@ -311,15 +305,12 @@ pub fn Game.undo(edit self) {
 
   call.edit_value(live => live.undo())
   @casebook.rewind(call.buttons.size)
+
+  // The route that's left had been dialled already, so there's nothing new to write down.
   proof one_more_route(old @calls, @calls, :undo)
-  prove was_dialled(old @calls, was.buttons)
   proof dialled_on_the_way(old @calls, was.buttons, was.buttons.size - 1)
   proof no_more_moves(old @calls, @calls)
   prove not was.is_success() and not @calls[last].is_success()
-  prove every errand: Errand {
-    @calls.filter(other => other.errand == errand and other.is_success())
-      == (old @calls).filter(other => other.errand == errand and other.is_success())
-  }
 }
 
 // The fewest buttons in which the player has done this errand, or none if it's still to do.

@@ -87,7 +87,6 @@ proof fn presses_leave_arrows(game: Game, menu: Place, button: Button) {
     }
   } by {
     to = destination(route).place
-    prove was_made_by(game.calls, Move { from: menu, button, to }, route)
     arrows_are_earned(game, menu, button, to)
   }
 }
@@ -105,18 +104,6 @@ proof fn pages_have_the_prompts(game: Game, menu: Place, prompt: Prompt) {
     }
   } by {
     notes_give_nothing_away(game, :recording(page.recording), page.route)
-  }
-
-  prove every route: [Button] {
-    if was_dialled(game.calls, route)
-        and destination(route).place == menu
-        and heard_after(route).recording.prompts.has(prompt) {
-      has_it
-    }
-  } by {
-    recording = heard_after(route).recording
-    prove recording.place == menu
-    prove game.notebook.notes.has(:recording(recording))
   }
 }
 
@@ -220,7 +207,6 @@ pub proof fn routes_ring_back(game: Game, part: Part, query: Str, entry: Entry) 
   match entry {
     :page(page) => notes_give_nothing_away(game, :recording(page.recording), page.route)
     :loose_end(end) => {
-      prove loose_ends.list(game.notebook).has(end)
       prove every page in game.notebook.pages() {
         was_dialled(game.calls, page.route)
           and destination(page.route).place == page.recording.place
@@ -230,6 +216,4 @@ pub proof fn routes_ring_back(game: Game, part: Part, query: Str, entry: Entry) 
     }
     :oddity(oddity) => oddities_give_nothing_away(game, oddity)
   }
-
-  prove was_dialled(game.calls, entry.route())
 }

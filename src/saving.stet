@@ -92,8 +92,6 @@ fn replay_call(edit game: Game, errand: Errand, typed: [Keystroke]) {
 
   game.ring(errand)
   for keystroke in typed {
-    invariant game.calls[last].errand == errand
-
     latest = game.calls[game.calls.size - 1]
     match keystroke {
       :press(button) if not latest.is_over() => game.press(button)
