@@ -1,11 +1,14 @@
 // These tests run the real main on a simulated machine, where waiting takes no time.
+import io
+import system
 import extra/tui
 import server/scenarios {
-  HostProcess, becomes_true, power_loss, read_file, run_command, set_disk_fault, start_command,
-  wait, write_file,
+  HostProcess, becomes_true, main_host, power_loss, read_file, run_command, set_disk_fault,
+  start_command, wait, write_file,
 }
 import ./undoing { old_save }
 
+const notebook_folder = "state/reach-a-human-being"
 const notebook_file = "state/reach-a-human-being/calls.json"
 const leave_full_screen = "\x1b[?1049l"
 
@@ -274,5 +277,93 @@ test "it says so if there's no terminal" with scenarios {
   on_machine(() => {
     result = run_command("")
     expect result.exit_code == 1 and result.stderr.contains("can't use the terminal")
+  })
+}
+
+fn move(from: Str, to: Str) {
+  main_host().run_function(() => io.rename(system.any_path(from), system.any_path(to)))
+}
+
+fn warns(player: HostProcess) -> Bool { screen(player).contains("Not saved") }
+
+// The six calls about the card, and then one about the pen.
+fn old_save_and(dialled: Str) -> Text {
+  old_save.trim_suffix("]}") + `,{"errand":"pen","dialled":"` + dialled + `"}]}`
+}
+
+// Starts with one saved call, copies the six over it, and does the pen.
+fn play_over_backup() -> HostProcess {
+  write_file(notebook_file, saved_as(["13"]))
+  player = start_game()
+  write_file(notebook_file, old_save)
+  press(player, "\r21332", "Not saved: the file has changed")
+  expect read_file(notebook_file) == old_save
+  player
+}
+
+test "a backup that's restored during play is left alone, and is the next game" with scenarios {
+  on_machine(() => {
+    player = play_over_backup()
+    player.type_text("qq")
+    expect player.wait_for_exit(10s) == 1 and read_file(notebook_file) == old_save
+
+    words = screen(start_game()).words().list().join(" ")
+    expect words.contains("Unblock your card 6 8") and words.contains("Return a pen 0 5")
+  })
+}
+
+test "the save catches up once a changed file is moved away or changed back" with scenarios {
+  is_moved = each(true, false)
+  on_machine(() => {
+    player = play_over_backup()
+    if is_moved {
+      move(notebook_file, "backup")
+    } else {
+      write_file(notebook_file, saved_as(["13"]))
+    }
+
+    expect becomes_true(1s, () => not warns(player))
+    expect read_file(notebook_file) == saved_as(["13", "21332"])
+    player.type_text("q")
+    expect player.wait_for_exit(10s) == 0
+  })
+}
+
+test "a file is known by its contents, and Ctrl-C doesn't save over others" with scenarios {
+  on_machine(() => {
+    write_file(notebook_file, old_save)
+    player = start_game()
+    write_file("twin", old_save)
+    move("twin", notebook_file)
+    player.type_text("\r1")
+    wait(1s)
+    expect not warns(player) and read_file(notebook_file) == old_save_and("1")
+
+    write_file(notebook_file, "hello")
+    press(player, "3", "Not saved")
+    player.type_text("\x03")
+    expect player.wait_for_exit(10s) == 1 and read_file(notebook_file) == "hello"
+  })
+}
+
+// Removes the folder, and its lock, from under one copy of the game, and does the pen in another.
+fn start_two_copies() -> (HostProcess, HostProcess) {
+  write_file(notebook_file, old_save)
+  first = start_game()
+  main_host().run_function(() => io.remove_tree(system.any_path(notebook_folder)))
+  press(first, "\r13", "Not saved")
+  second = start_game()
+  wait(1s)
+  press(second, "\r21332", "That's par")
+  wait(1s)
+  (first, second)
+}
+
+test "a second copy that gets past the lock doesn't save over the first one's calls"
+    with scenarios {
+  on_machine(() => {
+    (first, second) = start_two_copies()
+    expect read_file(notebook_file) == old_save_and("13")
+    expect not warns(first) and warns(second)
   })
 }
