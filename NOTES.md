@@ -23,6 +23,7 @@
 10. After I take back a key, the call is just where dialling the remaining keys would have got it, and
     each later key leads where it would have then.
 11. Taking back a key never adds to a count of calls, before or after I quit.
+12. The game never saves over calls that it hasn't read or written itself.
 
 ## Other rules
 
@@ -80,8 +81,12 @@
   warning, and quitting with it still unsaved exits with 1.
 - A second copy of the game on the same notebook is refused.
 - If the notebook's folder is removed during play, the game warns that it can't save, and doesn't
-  make the folder again. The lock goes with the folder, so a second copy can then start, and the two
-  save over each other.
+  make the folder again. The lock goes with the folder, so a second copy can then start. Whichever
+  would save over the other's calls warns instead.
+- The file has changed if its bytes aren't those that the game last read or wrote, even if it's empty
+  or isn't a save. A missing file is written afresh.
+- The file is only looked at when there's something to save. So changing or removing it brings no
+  warning until the next key, and a quit before then leaves it as it is, and exits with 0.
 - A saved file that's damaged, or from another edition of the menus, is refused and left alone. That
   includes one with keys after the end of a call, or with an undo that would have done nothing.
 - Each undo is saved in its place among the call's keys, as in `132u2`. It's still edition 1, so

@@ -9,6 +9,7 @@ import terminal
 import extra/term_ui as ui
 import ./app { App }
 import ./game { Game }
+import ./save_file { SaveFile }
 import ./saving
 import ./view
 
@@ -22,7 +23,7 @@ const save_delay = 250ms
 type Failure { message: LogLine }
 
 // `saved` is how far the game in the file has got.
-type State { app: App, saved: game.Progress }
+type State { app: App, file: SaveFile, saved: game.Progress }
 
 fn state_folder() -> Path {
   folder = settings.path("XDG_STATE_HOME/reach-a-human-being")
@@ -32,56 +33,61 @@ fn state_folder() -> Path {
   folder
 }
 
-fn load(file: Path) -> Game {
+fn load(edit file: SaveFile) -> Game {
   // It's the game that was in the file. Only a missing file starts a new one.
   claim if succeeds {
     saving.decode returned result or io.read failed io.Error { reason: :missing, .. }
   }
 
-  contents = io.read(file) catch e {
+  contents = file.read() catch e {
     if e.reason is :missing { return Game.new() }
     fail Failure { message: "can't read the notebook: {e}" }
   }
 
   saving.decode(contents) catch e {
     fail Failure {
-      message: "can't use {file.display()}: {e.message}. Move it away to start afresh",
+      message: "can't use {file.path.display()}: {e.message}. Move it away to start afresh",
     }
   }
 }
 
-fn save_changes(file: Path, edit state: State) {
+fn save_changes(edit state: State) {
   if state.saved == state.app.game.progress() { return }
-  io.save(file, saving.encode(state.app.game))
+  state.file.write(saving.encode(state.app.game).into_bytes())
   state.saved = state.app.game.progress()
 }
 
-// Play goes on after a failure, with a warning, and the save is tried again.
-fn save_or_warn(file: Path, edit state: State) {
-  state.app.warning = none
-  save_changes(file, edit state) catch e { state.app.warning = "Not saved: {e}" }
+fn why_unsaved(failure: io.Error) -> LogLine {
+  if failure.reason is not :changed { return "{failure}" }
+  "the file has changed, so it's been left alone: {failure.path}"
 }
 
-fn autosave(file: Path, edit state: State) {
+// Play goes on after a failure, with a warning, and the save is tried again.
+fn save_or_warn(edit state: State) {
+  state.app.warning = none
+  save_changes(edit state) catch e { state.app.warning = "Not saved: {why_unsaved(e)}" }
+}
+
+fn autosave(edit state: State) {
   if state.saved != state.app.game.progress() and ui.every("save", save_delay) {
-    save_or_warn(file, edit state)
+    save_or_warn(edit state)
   }
 
   // The timer doesn't run while the game is suspended. The key is passed on, to suspend it.
   ui.intercept_keys(event => {
-    if event is :key(:char('z'), :ctrl) { save_or_warn(file, edit state) }
+    if event is :key(:char('z'), :ctrl) { save_or_warn(edit state) }
     false
   })
 }
 
 // Takes over the terminal, runs the view until it ends, and then puts the terminal back.
-fn run_on_screen(file: Path, edit state: State) -> ui.Ending {
+fn run_on_screen(edit state: State) -> ui.Ending {
   (ending, received) = terminal.full_screen(time_to_stop, screen => with ScreenIo = screen.io() {
     // Esc and a quick digit are two keys, since nothing here uses Alt.
     options = ui.Options { uses_alt: false }
     ui.run(edit state, options, (edit draft, edit provider) => with ui.View = edit provider {
       view.show(edit draft.app)
-      autosave(file, edit draft)
+      autosave(edit draft)
     })
   })
 
@@ -95,7 +101,7 @@ fn run() -> ui.Ending {
     fail Failure { message: "nowhere to keep the notebook: {e}" }
   }
 
-  // Two copies of the game would each save over the other's calls.
+  // Of two copies of the game, only one could save its calls.
   _lock = io.lock("{folder}/", 0s) catch e {
     if e.reason is :busy {
       fail Failure { message: "the line is engaged: the game is already running" }
@@ -104,15 +110,15 @@ fn run() -> ui.Ending {
     fail Failure { message: "can't lock the notebook: {e}" }
   }
 
-  file: Path = "{folder}/calls.json"
-  loaded = load(file)
-  var state = State { saved: loaded.progress(), app: App.new(loaded) }
-  ending = run_on_screen(file, edit state) catch e {
+  var file = SaveFile.new("{folder}/calls.json")
+  loaded = load(edit file)
+  var state = State { file, saved: loaded.progress(), app: App.new(loaded) }
+  ending = run_on_screen(edit state) catch e {
     fail Failure { message: "can't use the terminal: {e}" }
   }
 
-  save_changes(file, edit state) catch e {
-    fail Failure { message: "can't save the notebook: {e}" }
+  save_changes(edit state) catch e {
+    fail Failure { message: "can't save the notebook: {why_unsaved(e)}" }
   }
 
   ending
@@ -123,11 +129,13 @@ fn main() -> u8 {
   claim before io.read(_, _) { io.lock returned _ }
 
   // Nothing is saved before that, or over a file that was refused.
-  claim before io.save(_, _) { io.lock returned _ }
-  claim before io.save(_, _) { load returned _ }
+  claim before io.update(_, _, _, _) { io.lock returned _ }
+  claim before io.update(_, _, _, _) { load returned _ }
 
-  // The only write is `io.save`, which leaves the old file or the new one, and never a part.
-  claim never uses files except [io.make_private_folders, io.lock, io.read, io.save]
+  // The only write is `io.update`, which leaves the old file or the new one, and never a part. It's
+  // only called by way of the check that the file hasn't changed.
+  claim never uses files except [io.make_private_folders, io.lock, io.read, io.update]
+  claim never uses io.update except [SaveFile.write]
 
   _ = cli.read<Options>("reach") catch e { return cli.report(e) }
   ending = run() catch failure { return io.report(1, "reach: {failure.message}") }

@@ -465,3 +465,35 @@ test "of two copies that save at once, one is saved and the other warns" with sc
     }
   })
 }
+
+test "a save that fails part of the way isn't taken for somebody else's" with scenarios {
+  good_syncs = each(0..=3)
+  later_keys = each("", "2")
+  on_machine(() => {
+    write_file(notebook_file, old_save)
+    player = start_game()
+    set_disk_fault(:error_after(good_syncs), optional: true)
+    player.type_text("\r13")
+    wait(1s)
+    player.type_text(later_keys)
+    wait(1s)
+    set_disk_fault(:ok)
+    expect becomes_true(1s, () => not warns(player))
+    power_loss()
+    expect read_file(notebook_file) == old_save_and("13{later_keys}")
+  })
+}
+
+test "a signal in the middle of a save loses no key" with scenarios {
+  delay = each(0..12) * 10ms
+  on_machine(() => {
+    write_file(notebook_file, old_save)
+    player = start_game()
+    set_disk_fault(:slow(40ms), optional: true)
+    player.type_text("\r13")
+    wait(240ms + delay)
+    player.signal(:term)
+    expect player.wait_for_exit(10s) == 143 and read_file(notebook_file) == old_save_and("13")
+    expect not screen(player).contains("can't save")
+  })
+}
