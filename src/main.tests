@@ -11,6 +11,7 @@ import ./undoing { old_save }
 
 const notebook_folder = "state/reach-a-human-being"
 const notebook_file = "state/reach-a-human-being/calls.json"
+const question = "Quitting will lose calls that haven't been saved."
 const leave_full_screen = "\x1b[?1049l"
 
 fn on_machine(scene: fn()) {
@@ -269,7 +270,8 @@ test "quitting with the notebook unsaved is a failure" with scenarios {
   on_machine(() => {
     player = start_game()
     set_disk_fault(:full)
-    player.type_text("\r1q")
+    press(player, "\r1q", question)
+    player.type_text("q")
     expect player.wait_for_exit(10s) == 1 and screen(player).contains("can't save the notebook")
   })
 }
@@ -305,7 +307,8 @@ fn play_over_backup() -> HostProcess {
 test "a backup that's restored during play is left alone, and is the next game" with scenarios {
   on_machine(() => {
     player = play_over_backup()
-    player.type_text("qq")
+    press(player, "q", question)
+    player.type_text("q")
     expect player.wait_for_exit(10s) == 1 and read_file(notebook_file) == old_save
 
     words = screen(start_game()).words().list().join(" ")
@@ -366,6 +369,11 @@ test "a second copy that gets past the lock doesn't save over the first one's ca
     (first, second) = start_two_copies()
     expect read_file(notebook_file) == old_save_and("13")
     expect not warns(first) and warns(second)
+
+    press(second, "q", question)
+    for player in [first, second] { player.type_text("q") }
+    expect first.wait_for_exit(10s) == 0 and second.wait_for_exit(10s) == 1
+    expect read_file(notebook_file) == old_save_and("13")
   })
 }
 
@@ -495,5 +503,65 @@ test "a signal in the middle of a save loses no key" with scenarios {
     player.signal(:term)
     expect player.wait_for_exit(10s) == 143 and read_file(notebook_file) == old_save_and("13")
     expect not screen(player).contains("can't save")
+  })
+}
+
+fn asks(player: HostProcess) -> Bool { screen(player).contains(question) }
+
+// Starts with the six, and dials 21 with their folder moved away.
+fn play_without_folder() -> HostProcess {
+  write_file(notebook_file, old_save)
+  player = start_game()
+  move(notebook_folder, "elsewhere")
+  press(player, "\r21", "Not saved")
+  player
+}
+
+test "q asks before it loses a call, until Esc or until the save catches up" with scenarios {
+  on_machine(() => {
+    player = play_without_folder()
+    before = screen(player)
+    expect ["The Platinum offer", "call 1", "Dialled 21 "].all(text => before.contains(text))
+
+    press(player, "q", question)
+    asking = screen(player)
+    expect warns(player) and asking.contains("q quit anyway  escape keep playing")
+    for key in "3ur*\x7fnh\r\t".chars {
+      player.type_text("{key}")
+      wait(100ms)
+      expect screen(player) == asking
+    }
+
+    player.type_text("\x1b")
+    expect becomes_true(1s, () => screen(player) == before)
+
+    press(player, "q", question)
+    move("elsewhere", notebook_folder)
+    expect becomes_true(1s, () => not asks(player) and not warns(player))
+    expect player.exit_code() is none
+    player.type_text("q")
+    expect player.wait_for_exit(10s) == 0 and read_file(notebook_file) == old_save_and("21")
+  })
+}
+
+test "the second q tries the save once more" with scenarios {
+  on_machine(() => {
+    player = play_without_folder()
+    press(player, "q", question)
+    move("elsewhere", notebook_folder)
+    player.type_text("q")
+    expect player.wait_for_exit(10s) == 0 and read_file(notebook_file) == old_save_and("21")
+  })
+}
+
+test "Ctrl-C and signals neither ask nor wait for an answer" with scenarios {
+  is_asking = each(false, true)
+  is_signal = each(false, true)
+  on_machine(() => {
+    player = play_without_folder()
+    if is_asking { press(player, "q", question) }
+    if is_signal { player.signal(:term) } else { player.type_text("\x03") }
+    expect player.wait_for_exit(10s) == if is_signal { 143 } else { 1 }
+    expect player.terminal_output().contains(question) == is_asking
   })
 }
