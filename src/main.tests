@@ -565,3 +565,72 @@ test "Ctrl-C and signals neither ask nor wait for an answer" with scenarios {
     expect player.terminal_output().contains(question) == is_asking
   })
 }
+
+type Trouble = full_disk | changed_file | moved_folder
+
+// `kept` is what the file holds while there's no trouble.
+fn set_trouble(trouble: Trouble, is_on: Bool, kept: Str) {
+  match trouble {
+    :full_disk => set_disk_fault(if is_on { :full } else { :ok }, optional: true)
+    :changed_file => write_file(notebook_file, if is_on { "hello" } else { kept })
+    :moved_folder if is_on => move(notebook_folder, "elsewhere")
+    :moved_folder => move("elsewhere", notebook_folder)
+  }
+}
+
+type Action = dial | redial | toggle_trouble | pause | quit | back_out
+
+test "whenever it's pressed, q saves every call or else asks first" (
+  trouble: Trouble,
+  starts_in_trouble: Bool,
+  actions: List<Action>,
+) with scenarios {
+  set_time_limit(120s)
+  on_machine(() => {
+    var kept = saved_as([]), calls: List<Text> = [""], is_in_trouble = starts_in_trouble
+    write_file(notebook_file, kept)
+    player = start_game()
+    if is_in_trouble { set_trouble(trouble, true, kept) }
+    player.type_text("\r")
+    for action in actions.first_items(12) + [:quit, :quit] {
+      // This is sooner than the next save, so that q has to make its own.
+      wait(70ms)
+      if not is_in_trouble {
+        kept = read_file(notebook_file) else panic("the save has gone")
+      }
+
+      was_asking = asks(player)
+      match action {
+        :dial => {
+          player.type_text("7")
+          if not was_asking { calls[calls.size - 1].push('7') }
+        }
+        :redial => {
+          player.type_text("r")
+          if not was_asking { calls.push("") }
+        }
+        :toggle_trouble => {
+          is_in_trouble = not is_in_trouble
+          set_trouble(trouble, is_in_trouble, kept)
+        }
+        :pause => wait(300ms)
+        :back_out => if was_asking { player.type_text("\x1b") }
+        :quit => {
+          player.type_text("q")
+          exit_code = player.wait_for_exit(1s)
+          if not is_in_trouble {
+            expect exit_code == 0 and read_file(notebook_file) == saved_as(calls)
+          } else if kept == saved_as(calls) {
+            expect exit_code == 0
+          } else if was_asking {
+            expect exit_code == 1
+          } else {
+            expect exit_code is none and asks(player)
+          }
+
+          if exit_code is not none { break }
+        }
+      }
+    }
+  })
+}
