@@ -24,6 +24,7 @@
     each later key leads where it would have then.
 11. Taking back a key never adds to a count of calls, before or after I quit.
 12. The game never saves over calls that it hasn't read or written itself.
+13. `q` never loses a call without asking me first.
 
 ## Other rules
 
@@ -79,6 +80,8 @@
 - Quitting hangs up. What was heard on that call is kept.
 - A call is saved within about a quarter of a second of each key. If that fails, play goes on with a
   warning, and quitting with it still unsaved exits with 1.
+- While `q` is asking, the game's other keys do nothing, and Esc doesn't hang up. If the save catches
+  up, the question goes and play resumes. A second `q` tries once more, and exits with 0 if that works.
 - A second copy of the game on the same notebook is refused.
 - If the notebook's folder is removed during play, the game warns that it can't save, and doesn't
   make the folder again. The lock goes with the folder, so a second copy can then start. Whichever

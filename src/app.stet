@@ -18,6 +18,7 @@ pub data App {
   reading: Reading? = none,
   hints_shown: Size = 0,  // The neighbour is out of sight while this is 0.
   warning: Text? = none,
+  is_asking_to_quit: Bool = false,  // The player has pressed q, and some calls can't be saved.
 }
 
 fn first_to_do(game: Game) -> Errand? {

@@ -25,6 +25,8 @@ type Failure { message: LogLine }
 // `saved` is how far the game in the file has got.
 type State { app: App, file: SaveFile, saved: game.Progress }
 
+fn State.is_saved(self) -> Bool { @saved == @app.game.progress() }
+
 fn state_folder() -> Path {
   folder = settings.path("XDG_STATE_HOME/reach-a-human-being")
     else settings.path("HOME/.local/state/reach-a-human-being")
@@ -52,7 +54,7 @@ fn load(edit file: SaveFile) -> Game {
 }
 
 fn save_changes(edit state: State) {
-  if state.saved == state.app.game.progress() { return }
+  if state.is_saved() { return }
   state.file.write(saving.encode(state.app.game).into_bytes())
   state.saved = state.app.game.progress()
 }
@@ -66,12 +68,23 @@ fn why_unsaved(failure: io.Error) -> LogLine {
 fn save_or_warn(edit state: State) {
   state.app.warning = none
   save_changes(edit state) catch e { state.app.warning = "Not saved: {why_unsaved(e)}" }
+  if state.is_saved() { state.app.is_asking_to_quit = false }
+}
+
+// Once the player has been asked, the last try at saving is the one in `run`.
+fn quit_or_ask(edit state: State) {
+  claim before ui.quit() {
+    old state.app.is_asking_to_quit or (old state).is_saved() or SaveFile.write returned _
+  }
+
+  if state.app.is_asking_to_quit { return ui.quit() }
+
+  save_or_warn(edit state)
+  if state.is_saved() { ui.quit() } else { state.app.is_asking_to_quit = true }
 }
 
 fn autosave(edit state: State) {
-  if state.saved != state.app.game.progress() and ui.every("save", save_delay) {
-    save_or_warn(edit state)
-  }
+  if not state.is_saved() and ui.every("save", save_delay) { save_or_warn(edit state) }
 
   // The timer doesn't run while the game is suspended. The key is passed on, to suspend it.
   ui.intercept_keys(event => {
@@ -86,7 +99,7 @@ fn run_on_screen(edit state: State) -> ui.Ending {
     // Esc and a quick digit are two keys, since nothing here uses Alt.
     options = ui.Options { uses_alt: false }
     ui.run(edit state, options, (edit draft, edit provider) => with ui.View = edit provider {
-      view.show(edit draft.app)
+      if view.show(edit draft.app) { quit_or_ask(edit draft) }
       autosave(edit draft)
     })
   })
@@ -136,6 +149,9 @@ fn main() -> u8 {
   // only called by way of the check that the file hasn't changed.
   claim never uses files except [io.make_private_folders, io.lock, io.read, io.update]
   claim never uses io.update except [SaveFile.write]
+
+  // No screen can quit without that function's check for unsaved calls.
+  claim never uses ui.quit except [quit_or_ask]
 
   _ = cli.read<Options>("reach") catch e { return cli.report(e) }
   ending = run() catch failure { return io.report(1, "reach: {failure.message}") }

@@ -634,3 +634,20 @@ test "whenever it's pressed, q saves every call or else asks first" (
     }
   })
 }
+
+test "q asks among the errands too, and the score outlasts the question" with scenarios {
+  on_machine(() => {
+    player = play_without_folder()
+    press(player, "332\r", "1 of 8 done")
+    before = screen(player)
+    press(player, "q", question)
+    player.type_text("\x1b[B\r\x1b[<0;10;9M")  // Down, Enter and a click
+    wait(100ms)
+    player.type_text("\x1b")
+    expect becomes_true(1s, () => screen(player) == before)
+
+    move("elsewhere", notebook_folder)
+    player.type_text("q")
+    expect player.wait_for_exit(10s) == 0 and read_file(notebook_file) == old_save_and("21332")
+  })
+}

@@ -6,7 +6,9 @@ import ./screens/call_screen
 import ./screens/errand_screen
 import ./screens/notebook_screen
 
-pub fn show(edit app: App) {
+// Returns true if the player has just pressed q to quit.
+pub fn show(edit app: App) -> Bool {
+  var wants_to_quit = false
   ui.column(height: :fill, padding: (1, 0), () => {
     if edit app.reading is some(reading) {
       if notebook_screen.show(app.game, edit reading) is some(route) { app.ring_back(route) }
@@ -20,14 +22,29 @@ pub fn show(edit app: App) {
 
       if ui.is_pressed(:char('n'), help: "notebook") { app.open_notebook() }
       if ui.is_pressed(:char('h'), help: "hint") { app.hints_shown = 1 }
-      if ui.is_pressed(:char('q'), help: "quit") { ui.quit() }
+      if ui.is_pressed(:char('q'), help: "quit") { wants_to_quit = true }
     }
 
     if app.warning is some(warning) { ui.text(warning, style: ui.theme().error) }
-    if app.hints_shown == 0 { ui.key_help() } else { ui.label("") }
+    if app.hints_shown > 0 or app.is_asking_to_quit { ui.label("") } else { ui.key_help() }
   })
 
   if app.hints_shown > 0 { neighbour(edit app) }
+  if app.is_asking_to_quit and confirm_quit(edit app) { wants_to_quit = true }
+
+  wants_to_quit
+}
+
+fn confirm_quit(edit app: App) -> Bool {
+  var is_confirmed = false
+  ui.dialog("quit", "Quit without saving?", width: :at_most(64), gap: 1, () => {
+    ui.text("Quitting will lose calls that haven't been saved.")
+    is_confirmed = ui.is_pressed(:char('q'), help: "quit anyway")
+    if ui.is_pressed(:escape, help: "keep playing") { app.is_asking_to_quit = false }
+    ui.key_help()
+  })
+
+  is_confirmed
 }
 
 fn neighbour(edit app: App) {

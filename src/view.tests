@@ -7,7 +7,7 @@ import ./tour
 fn frame_after(keys: Str, size: (Int, Int) = (80, 24)) -> Frame {
   var app = App.new(Game.new()), session = ui.Session.new(size)
   session.send_keys(keys, uses_alt: false)
-  session.render((edit provider) => with ui.View = edit provider { show(edit app) })
+  session.render((edit provider) => with ui.View = edit provider { _ = show(edit app) })
 }
 
 // Returns the text on the screen after these keys are typed.
@@ -253,7 +253,7 @@ test "all that's ever said fits on an 80 by 24 screen, beside the notes of a ful
       for button in route { app.game.press(button) }
 
       var session = ui.Session.new((80, 24))
-      frame = session.render((edit provider) => with ui.View = edit provider { show(edit app) })
+      frame = session.render((edit provider) => with ui.View = edit provider { _ = show(edit app) })
       screen = squeezed(frame.text())
       var said: List<Text> = heard.asides + [heard.recording.speech, heard.step?.remark else ""]
       for prompt in heard.recording.prompts { said.push(prompt.label) }
@@ -266,11 +266,11 @@ test "all that's ever said fits on an 80 by 24 screen, beside the notes of a ful
 test "no keys crash it, on a screen of any size" (choices: List<u8>, columns: u8, rows: u8) {
   var app = App.new(Game.new()), session = ui.Session.new((columns % 100, rows % 30))
   for choice in choices.first_items(100) {
-    _ = session.render((edit provider) => with ui.View = edit provider { show(edit app) })
+    _ = session.render((edit provider) => with ui.View = edit provider { _ = show(edit app) })
     events = session.active_events().filter(event => event is not :key(:char('q'), _))
     session.send_event(events[choice % events.size])
   }
 
-  frame = session.render((edit provider) => with ui.View = edit provider { show(edit app) })
+  frame = session.render((edit provider) => with ui.View = edit provider { _ = show(edit app) })
   expect frame.rows == rows % 30
 }
