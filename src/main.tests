@@ -651,3 +651,49 @@ test "q asks among the errands too, and the score outlasts the question" with sc
     expect player.wait_for_exit(10s) == 0 and read_file(notebook_file) == old_save_and("21332")
   })
 }
+
+// Types the keys, and waits until an Esc at their end can't be the start of another key.
+fn screen_after(player: HostProcess, keys: Str) -> Text {
+  player.type_text(keys)
+  wait(100ms)
+  screen(player)
+}
+
+fn search_after(player: HostProcess, keys: Str) -> Text {
+  (_, some(search)) = screen_after(player, keys).lines()[0].cut_text("Oddities") else {
+    panic("the notebook has closed: {screen(player)}")
+  }
+
+  search.trim()
+}
+
+test "Alt edits the search by words, and leaves the call alone" with scenarios {
+  alt_backspace = each("\x1b\x7f", "\x1b\x08")
+  on_machine(() => {
+    player = start_game()
+    call = screen_after(player, "\r13")
+    expect ["Your local branch", "call 1", "Dialled 13 "].all(text => call.contains(text))
+
+    placeholder = search_after(player, "n")
+    expect search_after(player, "local branch{alt_backspace}") == "local"
+    expect search_after(player, "x") == "local x"
+    expect search_after(player, "\x7f{alt_backspace}") == placeholder
+    expect search_after(player, "local branch\x1bbx") == "local xbranch"
+    expect search_after(player, "\x1bf\x1br\x1bqy") == "local xbranchy"
+    expect screen_after(player, "\x1b") == call
+    for keys in [alt_backspace, "\x1bb", "\x1bu"] { expect screen_after(player, keys) == call }
+  })
+}
+
+test "Esc and a quick digit are two keys, and so are Esc and a slow Backspace" with scenarios {
+  on_machine(() => {
+    player = start_game()
+    press(player, "\r13n", "Notebook")
+    press(player, "\x1b2", "Dialled 132 ")
+    expect screen(player).contains("Sales: The Platinum offer")
+
+    player.type_text("n\x1b")
+    wait(500ms)
+    press(player, "\x7f", "Dialled 132* ")
+  })
+}
