@@ -697,3 +697,81 @@ test "Esc and a quick digit are two keys, and so are Esc and a slow Backspace" w
     press(player, "\x7f", "Dialled 132* ")
   })
 }
+
+// Among the errands, on a call, at a dead end, at the clerk, under a hint, in the notebook, and at
+// the question that q asks on a full disk.
+fn keys_to_any_screen() -> Str {
+  each("\x1b[B", "\r13", "\r211", "\r21332", "h", "\r13h", "n", "\r13n\t\x1b[B", "\r211n", "\r13q")
+}
+
+// The disk is full, so that the screen has all that there is to know.
+fn start_at(keys: Str) -> HostProcess {
+  player = start_game()
+  set_disk_fault(:full, optional: true)
+  player.type_text(keys)
+  wait(1s)
+  player
+}
+
+// All of ASCII, a letter beyond it, the arrows, Home, End, Shift-Tab, Delete and the page keys.
+fn keys_off_the_keypad() -> List<Text> {
+  var keys: List<Text> = ["é"]
+  for byte in 0..128 {
+    if u8(byte) is not '0'..='9' | '*' { keys.push("{Char(u8(byte))}") }
+  }
+
+  for code in "A B C D H F Z 3~ 5~ 6~".words() { keys.push("\x1b[{code}") }
+
+  keys
+}
+
+test "with no search to edit, Alt does nothing with any key on any screen" with scenarios {
+  set_time_limit(120s)
+  start = keys_to_any_screen()
+  on_machine(() => {
+    player = start_at(start)
+    before = screen(player)
+    for key in keys_off_the_keypad() {
+      expect (key, screen_after(player, "\x1b{key}")) == (key, before)
+    }
+
+    expect player.exit_code() is none
+  })
+}
+
+test "Esc and a digit or * do the same together as apart, on any screen" with scenarios {
+  start = keys_to_any_screen()
+  key = each("0", "2", "9", "*")
+  on_machine(() => {
+    hurried = start_at(start)
+    together = screen_after(hurried, "\x1b{key}")
+    hurried.signal(:kill)
+    _ = hurried.wait_for_exit(10s)
+
+    patient = start_at(start)
+    _ = screen_after(patient, "\x1b")
+    expect screen_after(patient, key) == together
+  })
+}
+
+test "no editing of a search changes the call" (edits: List<(Bool, u8)>) with scenarios {
+  set_time_limit(120s)
+  keys = keys_off_the_keypad()
+
+  // Without Alt, these ring back, close the notebook, quit and suspend.
+  ways_out = ["\r", "\x1b", "\x03", "\x1a"]
+  on_machine(() => {
+    player = start_game()
+    call = screen_after(player, "\r13")
+    player.type_text("nlocal branch")
+    for (has_alt, choice) in edits.first_items(20) {
+      key = keys[choice % keys.size]
+      player.type_text(if has_alt or ways_out.has(key) { "\x1b{key}" } else { key })
+      wait(100ms)
+    }
+
+    expect screen_after(player, "\x1b") == call
+    player.type_text("q")
+    expect player.wait_for_exit(10s) == 0 and read_file(notebook_file) == saved_as(["13"])
+  })
+}
