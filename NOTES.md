@@ -25,6 +25,7 @@
 11. Taking back a key never adds to a count of calls, before or after I quit.
 12. The game never saves over calls that it hasn't read or written itself.
 13. `q` never loses a call without asking me first.
+14. Editing a search never changes my call.
 
 ## Other rules
 
@@ -62,6 +63,8 @@
   a key pressed at a menu, even one that did nothing. Every press counts, whatever the errand, and so
   do several in one call. Each thing is listed once, as it first comes on the entry's route.
 - A search finds the entries that have all of its words, in any order or case, even inside a word.
+- Alt with Backspace, B or F works by words in the search, even where Backspace is sent as Ctrl-H. The
+  search box's other Alt keys edit it too: D, Left and Right. Alt-Esc and Alt-Ctrl-C do nothing.
 - On a page, it covers everything but the annotations, such as "[dial 132]" and "(not tried)". In the
   other parts, it covers the menu's heading, the key, the label and the name of the place that it led
   to, but not that place's department, the route or the evidence.

@@ -59,6 +59,19 @@ pub fn App.hang_up(edit self) {
   @screen = :errands
 }
 
+// What Esc does: it leaves whatever is in front.
+pub fn App.escape(edit self) {
+  if @is_asking_to_quit {
+    @is_asking_to_quit = false
+  } else if @hints_shown > 0 {
+    @hints_shown = 0
+  } else if @reading is not none {
+    @reading = none
+  } else if @screen is :call {
+    @hang_up()
+  }
+}
+
 // During a call, it opens at the page for where the call has got to.
 pub fn App.open_notebook(edit self) {
   var reading = Reading {}

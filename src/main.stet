@@ -9,6 +9,7 @@ import terminal
 import extra/term_ui as ui
 import ./app { App }
 import ./game { Game }
+import ./keyboard { Keyboard }
 import ./save_file { SaveFile }
 import ./saving
 import ./view
@@ -96,12 +97,12 @@ fn autosave(edit state: State) {
 // Takes over the terminal, runs the view until it ends, and then puts the terminal back.
 fn run_on_screen(edit state: State) -> ui.Ending {
   (ending, received) = terminal.full_screen(time_to_stop, screen => with ScreenIo = screen.io() {
-    // Esc and a quick digit are two keys, since nothing here uses Alt.
-    options = ui.Options { uses_alt: false }
-    ui.run(edit state, options, (edit draft, edit provider) => with ui.View = edit provider {
-      if view.show(edit draft.app) { quit_or_ask(edit draft) }
-      autosave(edit draft)
-    })
+    with ScreenIo = Keyboard {} {
+      ui.run(edit state, (edit draft, edit provider) => with ui.View = edit provider {
+        if view.show(edit draft.app) { quit_or_ask(edit draft) }
+        autosave(edit draft)
+      })
+    }
   })
 
   // If a signal stopped the program, it exits by that signal once main has returned.

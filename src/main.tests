@@ -140,7 +140,8 @@ test "the loose ends and the oddities are the same after a quit" with scenarios 
     loose_ends = screen(first)
     press(first, "\tdoreen", "1 oddity")
     oddities = screen(first)
-    first.type_text("\x1bq")
+    press(first, "\x1b", "Dialled")
+    first.type_text("q")
     expect first.wait_for_exit(10s) == 0
 
     second = start_game()

@@ -23,7 +23,7 @@ pub fn Player.new(take game: Game = Game.new()) -> Player {
 
 // Types the keys, and returns the rows of the screen that aren't blank.
 pub fn Player.after(edit self, keys: Str) -> List<Text> {
-  @session.send_keys(keys, uses_alt: false)
+  @session.send_keys(keys)
   frame =
     @session.render((edit provider) => with ui.View = edit provider { _ = view.show(edit @app) })
   frame.text().replace("─", "").lines().map(row => tidy(row)).filter(row => not row.is_empty())

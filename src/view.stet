@@ -2,18 +2,21 @@
 import extra/term_ui as ui
 import ./app { App }
 import ./hints
+import ./keypad { Button }
 import ./screens/call_screen
 import ./screens/errand_screen
 import ./screens/notebook_screen
 
 // Returns true if the player has just pressed q to quit.
 pub fn show(edit app: App) -> Bool {
+  escape_and_dial(edit app)
+
   var wants_to_quit = false
   ui.column(height: :fill, padding: (1, 0), () => {
     if edit app.reading is some(reading) {
       if notebook_screen.show(app.game, edit reading) is some(route) { app.ring_back(route) }
 
-      if ui.is_pressed(:escape, help: "close") { app.reading = none }
+      if ui.is_pressed(:escape, help: "close") { app.escape() }
     } else {
       match app.screen {
         :errands => errand_screen.show(edit app)
@@ -35,12 +38,23 @@ pub fn show(edit app: App) -> Bool {
   wants_to_quit
 }
 
+// Esc and a quick digit or * arrive as Alt with that key, but they count as two keys.
+fn escape_and_dial(edit app: App) {
+  ui.intercept_keys(event => {
+    :key(:char(symbol), :alt) = event else return false
+    button = Button.all.first_where(each => each.symbol == symbol) else return false
+    app.escape()
+    if app.screen is :call { app.game.press(button) }
+    true
+  })
+}
+
 fn confirm_quit(edit app: App) -> Bool {
   var is_confirmed = false
   ui.dialog("quit", "Quit without saving?", width: :at_most(64), gap: 1, () => {
     ui.text("Quitting will lose calls that haven't been saved.")
     is_confirmed = ui.is_pressed(:char('q'), help: "quit anyway")
-    if ui.is_pressed(:escape, help: "keep playing") { app.is_asking_to_quit = false }
+    if ui.is_pressed(:escape, help: "keep playing") { app.escape() }
     ui.key_help()
   })
 
@@ -51,7 +65,7 @@ fn neighbour(edit app: App) {
   ui.dialog("hints", "Your neighbour, who once got through", width: :at_most(64), gap: 1, () => {
     for hint in hints.about(app.errand)[..app.hints_shown] { ui.text("\"{hint}\"") }
     if app.has_more_hints() and ui.is_pressed(:char('h'), help: "go on") { app.hints_shown += 1 }
-    if ui.is_pressed(:escape, help: "thank her") { app.hints_shown = 0 }
+    if ui.is_pressed(:escape, help: "thank her") { app.escape() }
     ui.key_help()
   })
 }

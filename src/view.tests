@@ -6,7 +6,7 @@ import ./tour
 
 fn frame_after(keys: Str, size: (Int, Int) = (80, 24)) -> Frame {
   var app = App.new(Game.new()), session = ui.Session.new(size)
-  session.send_keys(keys, uses_alt: false)
+  session.send_keys(keys)
   session.render((edit provider) => with ui.View = edit provider { _ = show(edit app) })
 }
 
@@ -82,6 +82,7 @@ test "a long call shows its latest keys" {
 const down = "\x1b[B"
 const up = "\x1b[A"
 const page_down = "\x1b[6~"
+const escape = "\x1b[27u"  // Unlike a bare Esc, this isn't Alt with the key that follows.
 
 test "a key does the same on every screen, whichever way the terminal sends it" {
   (usual, other) = each(("\x7f", "\x08"), (up, "\x1bOA"), (down, "\x1bOB"), ("\r", "\x1bOM"))
@@ -141,7 +142,7 @@ test "the notebook opens on Pages, and Tab goes round the parts" {
     ("\t\t\t", "Pages", "3 pages"),
     (shift_tab, "Oddities", "0 oddities"),
     (shift_tab + shift_tab, "Loose ends", "14 loose ends"),
-    ("\t\x1bn", "Pages", "3 pages"),
+    ("\t{escape}n", "Pages", "3 pages"),
   )
 
   frame = frame_after("\r13n{keys}")
@@ -236,7 +237,7 @@ test "hints come one at a time, and are about the chosen errand" {
 
 test "asking for a hint leaves the call and the notebook alone" {
   expect screen_after("\r1h3\x1b") == screen_after("\r1")
-  expect screen_after("\rhh\x1bnvolunteer").contains("You haven't heard")
+  expect screen_after("\rhh{escape}nvolunteer").contains("You haven't heard")
 }
 
 fn squeezed(text: Str) -> Text { text.replace("│", "").words().list().join("") }

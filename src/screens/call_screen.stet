@@ -36,7 +36,7 @@ pub fn show(edit app: App) {
 
   if app.latest_call().can_undo() and ui.is_pressed(:char('u'), help: "undo") { app.game.undo() }
   if ui.is_pressed(:char('r'), help: "redial") { app.ring() }
-  if ui.is_pressed(:escape, help: "hang up") { app.hang_up() }
+  if ui.is_pressed(:escape, help: "hang up") { app.escape() }
 }
 
 fn earpiece(call: Call, game: Game, par: Size) {

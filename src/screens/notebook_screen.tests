@@ -18,7 +18,7 @@ fn open(played: Played, rows: Int = 80) -> Desk {
 data Shown { index: List<Text> = [], title: Text = "", page: List<Text> = [] }
 
 fn Desk.screen_after(edit self, keys: Str) -> Text {
-  @session.send_keys(keys, uses_alt: false)
+  @session.send_keys(keys)
   frame = @session.render((edit provider) => with ui.View = edit provider {
     _ = show(@game, edit @reading)
   })
