@@ -776,3 +776,14 @@ test "no editing of a search changes the call" (edits: List<(Bool, u8)>) with sc
     expect player.wait_for_exit(10s) == 0 and read_file(notebook_file) == saved_as(["13"])
   })
 }
+
+test "a relative XDG_STATE_HOME is ignored, and what's saved there is left alone" with scenarios {
+  stray = "st/reach-a-human-being/calls.json"
+  scenarios.run(main, autostart: false, settings: ["HOME=/home/me", "XDG_STATE_HOME=st"], () => {
+    write_file(stray, old_save)
+    player = start_game()
+    player.type_text("\r21332q")
+    expect player.wait_for_exit(10s) == 0 and read_file(stray) == old_save
+    expect read_file("/home/me/.local/state/reach-a-human-being/calls.json") == saved_as(["21332"])
+  })
+}
