@@ -787,3 +787,29 @@ test "a relative XDG_STATE_HOME is ignored, and what's saved there is left alone
     expect read_file("/home/me/.local/state/reach-a-human-being/calls.json") == saved_as(["21332"])
   })
 }
+
+type PathPart = name | dot | dot_dot | tilde | space
+
+test "the save is under XDG_STATE_HOME just when that's absolute, and otherwise under HOME" (
+  is_absolute: Bool,
+  parts: List<PathPart>,
+) with scenarios {
+  names = parts.first_items(3).map(part => match part {
+    :name => "st"
+    :dot => "."
+    :dot_dot => ".."
+    :tilde => "~"
+    :space => " "
+  })
+
+  state_home: Text = if is_absolute { "/state" } else { names.join("/") }
+  folder: Str = if is_absolute { "/state" } else { "/home/me/.local/state" }
+  setting = "XDG_STATE_HOME={state_home}"
+  scenarios.run(main, autostart: false, settings: ["HOME=/home/me", setting], () => {
+    player = start_game()
+    player.type_text("\r21332q")
+    expect player.wait_for_exit(10s) == 0
+    expect read_file("{folder}/reach-a-human-being/calls.json") == saved_as(["21332"])
+    expect scenarios.count_files_containing("21332") == 1
+  })
+}
