@@ -28,8 +28,14 @@ type State { app: App, file: SaveFile, saved: game.Progress }
 
 fn State.is_saved(self) -> Bool { @saved == @app.game.progress() }
 
+// A relative XDG_STATE_HOME is ignored, or each working folder would have its own notebook.
+fn xdg_folder() -> Path? {
+  folder = try settings.path("XDG_STATE_HOME/reach-a-human-being")
+  if folder.display().starts_with("/") { folder } else { none }
+}
+
 fn state_folder() -> Path {
-  folder = settings.path("XDG_STATE_HOME/reach-a-human-being")
+  folder = xdg_folder()
     else settings.path("HOME/.local/state/reach-a-human-being")
     else fail settings.invalid("HOME", "it isn't set")
   io.make_private_folders(folder)

@@ -9,13 +9,13 @@ import server/scenarios {
 }
 import ./undoing { old_save }
 
-const notebook_folder = "state/reach-a-human-being"
-const notebook_file = "state/reach-a-human-being/calls.json"
+const notebook_folder = "/state/reach-a-human-being"
+const notebook_file = "/state/reach-a-human-being/calls.json"
 const question = "Quitting will lose calls that haven't been saved."
 const leave_full_screen = "\x1b[?1049l"
 
 fn on_machine(scene: fn()) {
-  scenarios.run(main, autostart: false, settings: ["XDG_STATE_HOME=state"], scene)
+  scenarios.run(main, autostart: false, settings: ["XDG_STATE_HOME=/state"], scene)
 }
 
 fn screen(player: HostProcess) -> Text {
@@ -213,7 +213,7 @@ test "a file from another edition is left alone" with scenarios {
     write_file(notebook_file, contents)
     player = start_command("", has_terminal: true)
     player.type_text("\r2q")
-    expect player.wait_for_exit(10s) == 1 and screen(player).contains("another edition")
+    expect player.wait_for_exit(10s) == 1 and player.terminal_output().contains("another edition")
     expect read_file(notebook_file) == contents
   })
 }
@@ -263,7 +263,7 @@ test "the warning says why, even after a path as long as the usual one" with sce
 
     set_disk_fault(:ok)
     wait(1s)
-    expect read_file("/home/somebody/.local/{notebook_file}") == saved_as(["13"])
+    expect read_file("/home/somebody/.local{notebook_file}") == saved_as(["13"])
   })
 }
 
@@ -393,7 +393,7 @@ type Turn = dial(is_first: Bool) | put_back(version: u8) | scribble(Text) | remo
 fn start_rivals(contents: Text?) -> List<Rival> {
   var rivals = List<Rival>()
   for key in "78".chars {
-    if not rivals.is_empty() { move(notebook_folder, "elsewhere") }
+    if not rivals.is_empty() { move(notebook_folder, "/elsewhere") }
     if contents is some(saved) { write_file(notebook_file, saved) }
     rivals.push(Rival { player: start_game(), key, known: contents })
   }
@@ -513,7 +513,7 @@ fn asks(player: HostProcess) -> Bool { screen(player).contains(question) }
 fn play_without_folder() -> HostProcess {
   write_file(notebook_file, old_save)
   player = start_game()
-  move(notebook_folder, "elsewhere")
+  move(notebook_folder, "/elsewhere")
   press(player, "\r21", "Not saved")
   player
 }
@@ -537,7 +537,7 @@ test "q asks before it loses a call, until Esc or until the save catches up" wit
     expect becomes_true(1s, () => screen(player) == before)
 
     press(player, "q", question)
-    move("elsewhere", notebook_folder)
+    move("/elsewhere", notebook_folder)
     expect becomes_true(1s, () => not asks(player) and not warns(player))
     expect player.exit_code() is none
     player.type_text("q")
@@ -549,7 +549,7 @@ test "the second q tries the save once more" with scenarios {
   on_machine(() => {
     player = play_without_folder()
     press(player, "q", question)
-    move("elsewhere", notebook_folder)
+    move("/elsewhere", notebook_folder)
     player.type_text("q")
     expect player.wait_for_exit(10s) == 0 and read_file(notebook_file) == old_save_and("21")
   })
@@ -574,8 +574,8 @@ fn set_trouble(trouble: Trouble, is_on: Bool, kept: Str) {
   match trouble {
     :full_disk => set_disk_fault(if is_on { :full } else { :ok }, optional: true)
     :changed_file => write_file(notebook_file, if is_on { "hello" } else { kept })
-    :moved_folder if is_on => move(notebook_folder, "elsewhere")
-    :moved_folder => move("elsewhere", notebook_folder)
+    :moved_folder if is_on => move(notebook_folder, "/elsewhere")
+    :moved_folder => move("/elsewhere", notebook_folder)
   }
 }
 
@@ -647,7 +647,7 @@ test "q asks among the errands too, and the score outlasts the question" with sc
     player.type_text("\x1b")
     expect becomes_true(1s, () => screen(player) == before)
 
-    move("elsewhere", notebook_folder)
+    move("/elsewhere", notebook_folder)
     player.type_text("q")
     expect player.wait_for_exit(10s) == 0 and read_file(notebook_file) == old_save_and("21332")
   })

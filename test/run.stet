@@ -1,5 +1,6 @@
 // Types into the built program, PROGRAM, on a terminal of its own, and checks what it draws.
 import exec
+import io
 import net
 import settings
 import tasks
@@ -13,15 +14,20 @@ fn wait_for(terminal: net.Conn, edit screen: tui.Pane, text: Str) {
   }
 }
 
-// Starts the game, takes each turn by typing its keys and waiting for its text, and quits.
-fn play(turns: [(Str, Str)]) {
+// Starts the game in this working folder, takes each turn by typing its keys and waiting for its
+// text, and quits.
+fn play(home: Path, folder: Path, turns: [(Str, Str)]) {
   program = settings.program("PROGRAM") else panic("PROGRAM isn't set")
   options = exec.Start {
     input: :terminal,
     output: :terminal,
     rows: 24,
     columns: 80,
-    settings: [exec.EnvVar { name: "XDG_STATE_HOME", value: "state" }],
+    folder,
+    settings: [
+      exec.any_env("HOME", home.display()),
+      exec.EnvVar { name: "XDG_STATE_HOME", value: "st" },
+    ],
     input_permit: exec.any_input(),
   }
 
@@ -42,8 +48,19 @@ fn play(turns: [(Str, Str)]) {
 }
 
 fn main() {
-  play([("\r21332", "That's par.")])
+  io.with_temp_folder(home => {
+    here: Path = "{home}/here"
+    there: Path = "{home}/there"
+    io.make_folders(here)
+    io.make_folders(there)
+    play(home, here, [("\r21332", "That's par.")])
 
-  // The second run has the first one's score and notebook.
-  play([("", "at par"), ("ntrolley", "Imagine a card"), ("\x1b", "Things to do")])
+    // The second run has the first one's score and notebook, though it starts somewhere else.
+    play(home, there, [("", "at par"), ("ntrolley", "Imagine a card"), ("\x1b", "1 of 8 done")])
+    if not io.exists("{home}/.local/state/reach-a-human-being/calls.json") {
+      panic("the save isn't under HOME")
+    }
+
+    if io.exists("{here}/st") or io.exists("{there}/st") { panic("it made a relative folder") }
+  })
 }
