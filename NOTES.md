@@ -2,9 +2,11 @@
 
 ## Open questions about the spec
 
-- Should the notebook forget a key that's been taken back? The call goes on "as though I'd never
-  pressed it", but rules 5 and 9 say that what's been heard and pressed stays. For now only the call
-  forgets. So a menu can be explored and the keys taken back, and the call can still make par.
+- Is a call "unsaved" if it was saved, and the file has since been replaced or removed? For now it
+  isn't. The file is only looked at when there's a new key to save, so until then there's no warning,
+  and `q` leaves things as they are and exits with 0 without asking.
+- Should a `HOME` that isn't an absolute path be refused? For now it's followed, since there's nowhere
+  else to keep the notebook. So it still gives each working folder its own.
 
 ## Rules that must always hold
 
@@ -63,11 +65,11 @@
   a key pressed at a menu, even one that did nothing. Every press counts, whatever the errand, and so
   do several in one call. Each thing is listed once, as it first comes on the entry's route.
 - A search finds the entries that have all of its words, in any order or case, even inside a word.
-- Alt with Backspace, B or F works by words in the search, even where Backspace is sent as Ctrl-H. The
-  search box's other Alt keys edit it too: D, Left and Right. Alt-Esc and Alt-Ctrl-C do nothing.
 - On a page, it covers everything but the annotations, such as "[dial 132]" and "(not tried)". In the
   other parts, it covers the menu's heading, the key, the label and the name of the place that it led
   to, but not that place's department, the route or the evidence.
+- Alt with Backspace, B or F works by words in the search, even where Backspace is sent as Ctrl-H. The
+  search box's other Alt keys edit it too: D, Left and Right. Alt-Esc and Alt-Ctrl-C do nothing.
 - Enter closes the notebook, hangs up, rings about the current errand and dials the selected entry's
   route. A loose end's stops at its menu. With no entry, Enter does nothing.
 - A key that's been taken back was still pressed. What it led to stays in the notebook and behind the
@@ -91,8 +93,6 @@
   would save over the other's calls warns instead.
 - The file has changed if its bytes aren't those that the game last read or wrote, even if it's empty
   or isn't a save. A missing file is written afresh.
-- The file is only looked at when there's something to save. So changing or removing it brings no
-  warning until the next key, and a quit before then leaves it as it is, and exits with 0.
 - A saved file that's damaged, or from another edition of the menus, is refused and left alone. That
   includes one with keys after the end of a call, or with an undo that would have done nothing.
 - Each undo is saved in its place among the call's keys, as in `132u2`. It's still edition 1, so
