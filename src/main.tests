@@ -587,6 +587,10 @@ test "whenever it's pressed, q saves every call or else asks first" (
   actions: List<Action>,
 ) with scenarios {
   set_time_limit(120s)
+
+  // A save could take the question away between a look at the screen and the next key. So saves
+  // take no time here, and the waits never add up to the instant of one.
+  sim.set_max_delay(0ms)
   on_machine(() => {
     var kept = saved_as([]), calls: List<Text> = [""], is_in_trouble = starts_in_trouble
     write_file(notebook_file, kept)
@@ -595,7 +599,7 @@ test "whenever it's pressed, q saves every call or else asks first" (
     player.type_text("\r")
     for action in actions.first_items(12) + [:quit, :quit] {
       // This is sooner than the next save, so that q has to make its own.
-      wait(70ms)
+      wait(71ms)
       if not is_in_trouble {
         kept = read_file(notebook_file) else panic("the save has gone")
       }
