@@ -817,3 +817,20 @@ test "the save is under XDG_STATE_HOME just when that's absolute, and otherwise 
     expect scenarios.count_files_containing("21332") == 1
   })
 }
+
+test "an Esc that answers the question doesn't hang up, even as the save catches up"
+    with scenarios {
+  set_time_limit(120s)
+  delay = each(0..20) * 20ms
+  on_machine(() => {
+    player = play_without_folder()
+    press(player, "q", question)
+    set_disk_fault(:slow(60ms))
+    move("/elsewhere", notebook_folder)
+    wait(delay)
+    if asks(player) { player.type_text("\x1b") }
+    wait(1s)
+    expect screen(player).contains("Dialled 21 ") and not asks(player) and not warns(player)
+    press(player, "\x1b", "Things to do")
+  })
+}
