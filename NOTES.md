@@ -87,6 +87,8 @@
   warning, and quitting with it still unsaved exits with 1.
 - While `q` is asking, the game's other keys do nothing, and Esc doesn't hang up. If the save catches
   up, the question goes and play resumes. A second `q` tries once more, and exits with 0 if that works.
+- An Esc within a tenth of a second of the question going by itself does nothing, since it was pressed
+  as an answer. A later one hangs up as usual.
 - A second copy of the game on the same notebook is refused.
 - If the notebook's folder is removed during play, the game warns that it can't save, and doesn't
   make the folder again. The lock goes with the folder, so a second copy can then start. Whichever

@@ -21,10 +21,18 @@ data Options is cli.Cli {}
 const time_to_stop = 5s
 const save_delay = 250ms
 
+// An Esc is held back for 50 ms in case it's Alt, so it reaches the view within about this long.
+const escape_lag = 100ms
+
 type Failure { message: LogLine }
 
-// `saved` is how far the game in the file has got.
-type State { app: App, file: SaveFile, saved: game.Progress }
+type State {
+  app: App,
+  file: SaveFile,
+  saved: game.Progress,  // how far the game in the file has got
+  // when a save last took away the question about quitting
+  question_went_at: MonotonicTime? = none,
+}
 
 fn State.is_saved(self) -> Bool { @saved == @app.game.progress() }
 
@@ -75,7 +83,18 @@ fn why_unsaved(failure: io.Error) -> LogLine {
 fn save_or_warn(edit state: State) {
   state.app.warning = none
   save_changes(edit state) catch e { state.app.warning = "Not saved: {why_unsaved(e)}" }
-  if state.is_saved() { state.app.is_asking_to_quit = false }
+  if state.is_saved() and state.app.is_asking_to_quit {
+    state.app.is_asking_to_quit = false
+    state.question_went_at = Clock.monotonic()
+  }
+}
+
+// An Esc that was pressed while the question was still showing mustn't hang up.
+fn drop_late_answer(state: State) {
+  went_at = state.question_went_at else return
+  ui.intercept_keys(event => {
+    event is :key(:escape, :plain) and Clock.monotonic() - went_at < escape_lag
+  })
 }
 
 // Once the player has been asked, the last try at saving is the one in `run`.
@@ -107,6 +126,7 @@ fn run_on_screen(edit state: State) -> ui.Ending {
       ui.run(edit state, (edit draft, edit provider) => with ui.View = edit provider {
         if view.show(edit draft.app) { quit_or_ask(edit draft) }
         autosave(edit draft)
+        drop_late_answer(draft)
       })
     }
   })
