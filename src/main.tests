@@ -579,6 +579,14 @@ fn set_trouble(trouble: Trouble, is_on: Bool, kept: Str) {
   }
 }
 
+// Actions come 97 ms apart, so q often has to make its own save. A save begins some multiple of
+// 250 ms after an earlier action, and none of the next 14 is within 10 ms of that. Otherwise it
+// could finish between a look at the screen or the file and the action that relies on it.
+fn wait_for_slot(started: MonotonicTime, slot: Int) {
+  elapsed = (Clock.monotonic() - started).ms()
+  wait(Duration.from_ms((97 * slot - elapsed).floor_mod(250)))
+}
+
 type Action = dial | redial | toggle_trouble | pause | quit | back_out
 
 test "whenever it's pressed, q saves every call or else asks first" (
@@ -588,8 +596,7 @@ test "whenever it's pressed, q saves every call or else asks first" (
 ) with scenarios {
   set_time_limit(120s)
 
-  // A save could take the question away between a look at the screen and the next key. So saves
-  // take no time here, and the waits never add up to the instant of one.
+  // The times have to be exact, for `wait_for_slot`.
   sim.set_max_delay(0ms)
   on_machine(() => {
     var kept = saved_as([]), calls: List<Text> = [""], is_in_trouble = starts_in_trouble
@@ -597,9 +604,9 @@ test "whenever it's pressed, q saves every call or else asks first" (
     player = start_game()
     if is_in_trouble { set_trouble(trouble, true, kept) }
     player.type_text("\r")
-    for action in actions.first_items(12) + [:quit, :quit] {
-      // This is sooner than the next save, so that q has to make its own.
-      wait(71ms)
+    started = Clock.monotonic()
+    for at, action in actions.first_items(12) + [:quit, :quit] {
+      wait_for_slot(started, at + 1)
       if not is_in_trouble {
         kept = read_file(notebook_file) else panic("the save has gone")
       }
@@ -618,7 +625,7 @@ test "whenever it's pressed, q saves every call or else asks first" (
           is_in_trouble = not is_in_trouble
           set_trouble(trouble, is_in_trouble, kept)
         }
-        :pause => wait(300ms)
+        :pause => wait(250ms)
         :back_out => if was_asking { player.type_text("\x1b") }
         :quit => {
           player.type_text("q")
