@@ -1,13 +1,5 @@
 # Notes
 
-## Open questions about the spec
-
-- Is a call "unsaved" if it was saved, and the file has since been replaced or removed? For now it
-  isn't. The file is only looked at when there's a new key to save, so until then there's no warning,
-  and `q` leaves things as they are and exits with 0 without asking.
-- Should a `HOME` that isn't an absolute path be refused? For now it's followed, since there's nowhere
-  else to keep the notebook. So it still gives each working folder its own.
-
 ## Rules that must always hold
 
 1. The same keys from the start of a call always lead to the same place, whatever the errand and
@@ -85,6 +77,9 @@
 - Quitting hangs up. What was heard on that call is kept.
 - A call is saved within about a quarter of a second of each key. If that fails, play goes on with a
   warning, and quitting with it still unsaved exits with 1.
+- A call that has been saved counts as saved, whatever then happens to the file. So there's no warning
+  until the next key, and `q` exits with 0 without asking or writing.
+- A `HOME` that isn't an absolute path is followed, from the working folder.
 - While `q` is asking, the game's other keys do nothing, and Esc doesn't hang up. If the save catches
   up, the question goes and play resumes. A second `q` tries once more, and exits with 0 if that works.
 - An Esc within a tenth of a second of the question going by itself does nothing, since it was pressed
