@@ -7,6 +7,8 @@ import server/scenarios {
   HostProcess, becomes_true, main_host, power_loss, read_file, run_command, set_disk_fault,
   start_command, wait, write_file,
 }
+import ./errands { Errand }
+import ./tour
 import ./undoing { old_save }
 
 const notebook_folder = "/state/reach-a-human-being"
@@ -839,5 +841,125 @@ test "an Esc that answers the question doesn't hang up, even as the save catches
     wait(1s)
     expect screen(player).contains("Dialled 21 ") and not asks(player) and not warns(player)
     press(player, "\x1b", "Things to do")
+  })
+}
+
+test "a call that has been saved counts as saved, whatever then happens to the file"
+    with scenarios {
+  left = each<Text?>(none, "hello")
+  on_machine(() => {
+    player = start_game()
+    player.type_text("\r13")
+    wait(1s)
+    expect read_file(notebook_file) == saved_as(["13"])
+
+    match left {
+      some(text) => write_file(notebook_file, text)
+      none => scenarios.remove_file(notebook_file)
+    }
+
+    wait(1s)
+    expect not warns(player)
+    player.type_text("q")
+    expect player.wait_for_exit(10s) == 0 and read_file(notebook_file) == left
+    expect not player.terminal_output().contains(question)
+  })
+}
+
+test "Esc and a quick digit answer the question, and then dial" with scenarios {
+  on_machine(() => {
+    player = start_game()
+    player.type_text("\r13")
+    wait(1s)
+    write_file(notebook_file, "")
+    press(player, "2", "Not saved")
+    press(player, "q", question)
+    press(player, "\x1b3", "Dialled 1323 ")
+    expect ["Everyday banking", "call 1"].all(text => screen(player).contains(text))
+    expect warns(player) and not asks(player)
+
+    player.type_text("\x03")
+    expect player.wait_for_exit(10s) == 1 and read_file(notebook_file) == ""
+  })
+}
+
+test "with no HOME and no absolute XDG_STATE_HOME, there's nowhere to keep the notebook"
+    with scenarios {
+  variables = each("", "XDG_STATE_HOME=st")
+  scenarios.run(main, autostart: false, () => {
+    before = main_host().run_function(() => io.list_names(system.any_path(".")))
+    result = run_command(variables)
+    expect result.exit_code == 1 and result.stderr.contains("nowhere to keep the notebook")
+    expect main_host().run_function(() => io.list_names(system.any_path("."))) == before
+  })
+}
+
+test "a relative HOME is followed" with scenarios {
+  scenarios.run(main, autostart: false, settings: ["HOME=me", "XDG_STATE_HOME="], () => {
+    main_host().run_function(() => io.make_folders(system.any_path("me")))
+    player = start_game()
+    player.type_text("\r13q")
+    expect player.wait_for_exit(10s) == 0
+    expect read_file("me/.local/state/reach-a-human-being/calls.json") == saved_as(["13"])
+  })
+}
+
+test "it gives its usage, and refuses an operand, with no terminal or HOME" with scenarios {
+  scenarios.run(main, autostart: false, () => {
+    help = run_command("--help")
+    expect help.exit_code == 0 and help.stdout.starts_with("usage: reach")
+
+    refused = run_command("pen")
+    expect refused.exit_code == 2 and refused.stderr.contains("it doesn't take any operands")
+  })
+}
+
+test "Alt with Left, D, B and F moves and deletes by words" with scenarios {
+  on_machine(() => {
+    player = start_game()
+    press(player, "\r13nwine bar trolley", "0 pages")
+
+    _ = search_after(player, "\x1b[1;3D")
+    expect search_after(player, "\x1bd") == "wine bar"
+    expect ["╭ 1 page ─", "Your local branch"].all(text => screen(player).contains(text))
+    expect search_after(player, "\x1bb\x1bb\x1bfx") == "winex bar"
+
+    // The screen doesn't show the space at the end, until there's something after it.
+    expect search_after(player, "\x1b[Fy") == "winex bar y"
+  })
+}
+
+test "the last errand stays selected once it's done, until the game starts again" with scenarios {
+  calls = Errand.all
+    .filter(errand => errand != :fee)
+    .map(errand => `{"errand":"` + errand.name + `","dialled":"` + tour.solution(errand) + `"}`)
+  on_machine(() => {
+    write_file(notebook_file, `{"edition":1,"calls":[` + calls.join(",") + "]}")
+    first = start_game()
+    press(first, "", "7 of 8 done")
+    press(first, "\r", "call 1")
+    expect screen(first).contains("Get a fee refunded")
+    press(first, "522*63232\r", "8 of 8 done")
+    press(first, "\r", "call 2")
+    expect screen(first).contains("Get a fee refunded")
+    first.type_text("q")
+    expect first.wait_for_exit(10s) == 0
+
+    second = start_game()
+    press(second, "\r", "call 2")
+    expect screen(second).contains("Return a pen")
+  })
+}
+
+test "a dead end can be rung back and taken back, and both calls are saved" with scenarios {
+  on_machine(() => {
+    player = start_game()
+    press(player, "\r211n", "╮╭ Sales: Welcome to Platinum")
+    press(player, "\r", "call 2")
+    expect screen(player).contains("The line is dead")
+    press(player, "u", "Dialled 21 ")
+    expect screen(player).contains("Sales: The Platinum offer")
+    player.type_text("q")
+    expect player.wait_for_exit(10s) == 0 and read_file(notebook_file) == saved_as(["211", "211u"])
   })
 }

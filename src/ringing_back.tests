@@ -1,9 +1,11 @@
 // Presses Enter in the notebook, through the real keys.
+import extra/term_ui as ui
 import ./eavesdropper { Walks, play }
 import ./keypad
 import ./parts { Part }
 import ./playing { Player, down, escape, up }
 import ./saving
+import ./view
 
 // `start` leaves the player on a call or among the errands. From there, they pick an entry by
 // `choice` and ring back, which has to be just like redialling and pressing `route`.
@@ -89,4 +91,32 @@ test "an oddity's route ends with its key" {
   rows = player.after("\r522*132r132r21332n\t\t{down}\r")
   expect rows[..2] == ["Return a pen call 4", "╭ Sales: The Platinum offer ╮"]
   expect rows.has("Dialled 132 3 keys, par 5")
+}
+
+// Clicks on the first place where the screen has this text.
+fn Player.click(edit self, text: Str) -> List<Text> {
+  frame =
+    @session.render((edit provider) => with ui.View = edit provider { _ = view.show(edit @app) })
+  for row, line in frame.text().lines() {
+    if line.cut_text(text) is (before, some(_)) {
+      at = "{before.char_count() + 1};{row + 1}"
+      return @after("\x1b[<0;{at}M\x1b[<0;{at}m")
+    }
+  }
+
+  panic("no {text} in {frame.text()}")
+}
+
+test "a part and an entry can be chosen with the mouse, and rung back" {
+  var player = Player.new()
+  opened = player.after("\r132r21332n")
+  expect opened[1] == "╭ 6 pages ╮╭ Customer Delight: Doreen ╮"
+
+  oddities = player.click("Oddities")
+  expect oddities[1].starts_with("╭ 2 oddities ╮") and oddities.has("Route: 132")
+  expect player.click("Your local branch 2 → Doreen").has("Route: 21332")
+
+  rows = player.after("\r")
+  expect rows[..2] == ["Return a pen call 3", "╭ Customer Delight: Doreen ╮"]
+  expect rows.join(" ").contains("in 5 keys. That's par.")
 }
