@@ -2,7 +2,6 @@
 import ./call { Call, is_one_call }
 import ./errands { Errand }
 import ./game { Game }
-import ./hints
 import ./keypad { Button }
 import ./parts { Part }
 
@@ -11,14 +10,15 @@ pub type Screen = errands | call
 // The notebook, while it's open. `selected` is a position among the entries that match the query.
 pub data Reading { part: Part = :pages, query: Text = "", selected: Size = 0 }
 
+// What can be in front of a screen. It takes the keys, so there's never more than one.
+pub type Front = notebook(Reading) | hints(shown: Size) | quit_question
+
 pub data App {
   game: Game,
   errand: Errand,
   screen: Screen = :errands,
-  reading: Reading? = none,
-  hints_shown: Size = 0,  // The neighbour is out of sight while this is 0.
+  front: Front? = none,
   warning: Text? = none,
-  is_asking_to_quit: Bool = false,  // The player has pressed q, and some calls can't be saved.
 }
 
 fn first_to_do(game: Game) -> Errand? {
@@ -46,9 +46,9 @@ pub fn App.ring_back(edit self, route: [Button]) {
   claim @game.calls.size == last + 1 and @game.calls[..last] == old @game.calls
   claim @game.calls[last].errand == old @errand and @errand == old @errand
   claim if is_one_call(route) { @game.calls[last].buttons == route }
-  claim @screen is :call and @reading is none
+  claim @screen is :call and @front is none
 
-  @reading = none
+  @front = none
   @ring()
   for button in route { @game.press(button) }
 }
@@ -61,15 +61,7 @@ pub fn App.hang_up(edit self) {
 
 // What Esc does: it leaves whatever is in front.
 pub fn App.escape(edit self) {
-  if @is_asking_to_quit {
-    @is_asking_to_quit = false
-  } else if @hints_shown > 0 {
-    @hints_shown = 0
-  } else if @reading is not none {
-    @reading = none
-  } else if @screen is :call {
-    @hang_up()
-  }
+  if @front is not none { @front = none } else if @screen is :call { @hang_up() }
 }
 
 // During a call, it opens at the page for where the call has got to.
@@ -81,7 +73,5 @@ pub fn App.open_notebook(edit self) {
       else panic("what's heard is always in the notebook")
   }
 
-  @reading = reading
+  @front = :notebook(reading)
 }
-
-pub fn App.has_more_hints(self) -> Bool { @hints_shown < hints.about(@errand).size }

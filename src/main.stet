@@ -83,8 +83,8 @@ fn why_unsaved(failure: io.Error) -> LogLine {
 fn save_or_warn(edit state: State) {
   state.app.warning = none
   save_changes(edit state) catch e { state.app.warning = "Not saved: {why_unsaved(e)}" }
-  if state.is_saved() and state.app.is_asking_to_quit {
-    state.app.is_asking_to_quit = false
+  if state.is_saved() and state.app.front == :quit_question {
+    state.app.front = none
     state.question_went_at = Clock.monotonic()
   }
 }
@@ -100,13 +100,13 @@ fn drop_late_answer(state: State) {
 // Once the player has been asked, the last try at saving is the one in `run`.
 fn quit_or_ask(edit state: State) {
   claim before ui.quit() {
-    old state.app.is_asking_to_quit or (old state).is_saved() or SaveFile.write returned _
+    (old state.app.front) == :quit_question or (old state).is_saved() or SaveFile.write returned _
   }
 
-  if state.app.is_asking_to_quit { return ui.quit() }
+  if state.app.front == :quit_question { return ui.quit() }
 
   save_or_warn(edit state)
-  if state.is_saved() { ui.quit() } else { state.app.is_asking_to_quit = true }
+  if state.is_saved() { ui.quit() } else { state.app.front = :quit_question }
 }
 
 fn autosave(edit state: State) {

@@ -13,7 +13,7 @@ pub fn show(edit app: App) -> Bool {
 
   var wants_to_quit = false
   ui.column(height: :fill, padding: (1, 0), () => {
-    if edit app.reading is some(reading) {
+    if edit app.front is some(:notebook(reading)) {
       if notebook_screen.show(app.game, edit reading) is some(route) { app.ring_back(route) }
 
       if ui.is_pressed(:escape, help: "close") { app.escape() }
@@ -24,16 +24,21 @@ pub fn show(edit app: App) -> Bool {
       }
 
       if ui.is_pressed(:char('n'), help: "notebook") { app.open_notebook() }
-      if ui.is_pressed(:char('h'), help: "hint") { app.hints_shown = 1 }
+      if ui.is_pressed(:char('h'), help: "hint") { app.front = :hints(1) }
       if ui.is_pressed(:char('q'), help: "quit") { wants_to_quit = true }
     }
 
     if app.warning is some(warning) { ui.text(warning, style: ui.theme().error) }
-    if app.hints_shown > 0 or app.is_asking_to_quit { ui.label("") } else { ui.key_help() }
+
+    // A dialog has a help line of its own.
+    if app.front is some(:hints(_) | :quit_question) { ui.label("") } else { ui.key_help() }
   })
 
-  if app.hints_shown > 0 { neighbour(edit app) }
-  if app.is_asking_to_quit and confirm_quit(edit app) { wants_to_quit = true }
+  match app.front {
+    some(:hints(shown)) => neighbour(edit app, shown)
+    some(:quit_question) => if confirm_quit(edit app) { wants_to_quit = true }
+    some(:notebook(_)) | none => {}
+  }
 
   wants_to_quit
 }
@@ -61,10 +66,14 @@ fn confirm_quit(edit app: App) -> Bool {
   is_confirmed
 }
 
-fn neighbour(edit app: App) {
+fn neighbour(edit app: App, shown: Size) {
+  advice = hints.about(app.errand)
   ui.dialog("hints", "Your neighbour, who once got through", width: :at_most(64), gap: 1, () => {
-    for hint in hints.about(app.errand)[..app.hints_shown] { ui.text("\"{hint}\"") }
-    if app.has_more_hints() and ui.is_pressed(:char('h'), help: "go on") { app.hints_shown += 1 }
+    for hint in advice[..shown] { ui.text("\"{hint}\"") }
+    if shown < advice.size and ui.is_pressed(:char('h'), help: "go on") {
+      app.front = :hints(shown + 1)
+    }
+
     if ui.is_pressed(:escape, help: "thank her") { app.escape() }
     ui.key_help()
   })
