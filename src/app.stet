@@ -19,6 +19,7 @@ pub data App {
   screen: Screen = :errands,
   front: Front? = none,
   warning: Text? = none,
+  question_withdrawn_at: MonotonicTime? = none,  // when the quit question last went by itself
 }
 
 fn first_to_do(game: Game) -> Errand? {

@@ -8,8 +8,10 @@ import settings
 import terminal
 import extra/term_ui as ui
 import ./app { App }
+import ./autosave { Saver, why_unsaved }
 import ./game { Game }
 import ./keyboard { Keyboard }
+import ./quitting
 import ./save_file { SaveFile }
 import ./saving
 import ./view
@@ -19,22 +21,13 @@ data Options is cli.Cli {}
 
 // How long the program has to finish after a signal such as SIGTERM.
 const time_to_stop = 5s
-const save_delay = 250ms
 
 // An Esc is held back for 50 ms in case it's Alt, so it reaches the view within about this long.
 const escape_lag = 100ms
 
 type Failure { message: LogLine }
 
-type State {
-  app: App,
-  file: SaveFile,
-  saved: game.Progress,  // how far the game in the file has got
-  // when a save last took away the question about quitting
-  question_went_at: MonotonicTime? = none,
-}
-
-fn State.is_saved(self) -> Bool { @saved == @app.game.progress() }
+type State { app: App, saver: Saver }
 
 // A relative XDG_STATE_HOME is ignored, or each working folder would have its own notebook.
 fn xdg_folder() -> Path? {
@@ -68,54 +61,11 @@ fn load(edit file: SaveFile) -> Game {
   }
 }
 
-fn save_changes(edit state: State) {
-  if state.is_saved() { return }
-  state.file.write(saving.encode(state.app.game).into_bytes())
-  state.saved = state.app.game.progress()
-}
-
-fn why_unsaved(failure: io.Error) -> LogLine {
-  if failure.reason is not :changed { return "{failure}" }
-  "the file has changed, so it's been left alone: {failure.path}"
-}
-
-// Play goes on after a failure, with a warning, and the save is tried again.
-fn save_or_warn(edit state: State) {
-  state.app.warning = none
-  save_changes(edit state) catch e { state.app.warning = "Not saved: {why_unsaved(e)}" }
-  if state.is_saved() and state.app.front == :quit_question {
-    state.app.front = none
-    state.question_went_at = Clock.monotonic()
-  }
-}
-
 // An Esc that was pressed while the question was still showing mustn't hang up.
 fn drop_late_answer(state: State) {
-  went_at = state.question_went_at else return
+  went_at = state.app.question_withdrawn_at else return
   ui.intercept_keys(event => {
     event is :key(:escape, :plain) and Clock.monotonic() - went_at < escape_lag
-  })
-}
-
-// Once the player has been asked, the last try at saving is the one in `run`.
-fn quit_or_ask(edit state: State) {
-  claim before ui.quit() {
-    (old state.app.front) == :quit_question or (old state).is_saved() or SaveFile.write returned _
-  }
-
-  if state.app.front == :quit_question { return ui.quit() }
-
-  save_or_warn(edit state)
-  if state.is_saved() { ui.quit() } else { state.app.front = :quit_question }
-}
-
-fn autosave(edit state: State) {
-  if not state.is_saved() and ui.every("save", save_delay) { save_or_warn(edit state) }
-
-  // The timer doesn't run while the game is suspended. The key is passed on, to suspend it.
-  ui.intercept_keys(event => {
-    if event is :key(:char('z'), :ctrl) { save_or_warn(edit state) }
-    false
   })
 }
 
@@ -124,8 +74,9 @@ fn run_on_screen(edit state: State) -> ui.Ending {
   (ending, received) = terminal.full_screen(time_to_stop, screen => with ScreenIo = screen.io() {
     with ScreenIo = Keyboard {} {
       ui.run(edit state, (edit draft, edit provider) => with ui.View = edit provider {
-        if view.show(edit draft.app) { quit_or_ask(edit draft) }
-        autosave(edit draft)
+        if view.show(edit draft.app) { quitting.quit_or_ask(edit draft.app, edit draft.saver) }
+        autosave.keep_up(edit draft.app, edit draft.saver)
+        quitting.withdraw_question_if_saved(edit draft.app, draft.saver)
         drop_late_answer(draft)
       })
     }
@@ -152,12 +103,12 @@ fn run() -> ui.Ending {
 
   var file = SaveFile.new("{folder}/calls.json")
   loaded = load(edit file)
-  var state = State { file, saved: loaded.progress(), app: App.new(loaded) }
+  var state = State { saver: Saver.new(file, loaded), app: App.new(loaded) }
   ending = run_on_screen(edit state) catch e {
     fail Failure { message: "can't use the terminal: {e}" }
   }
 
-  save_changes(edit state) catch e {
+  state.saver.save_changes(state.app.game) catch e {
     fail Failure { message: "can't save the notebook: {why_unsaved(e)}" }
   }
 
@@ -178,7 +129,7 @@ fn main() -> u8 {
   claim never uses io.update except [SaveFile.write]
 
   // No screen can quit without that function's check for unsaved calls.
-  claim never uses ui.quit except [quit_or_ask]
+  claim never uses ui.quit except [quitting.quit_or_ask]
 
   _ = cli.read<Options>("reach") catch e { return cli.report(e) }
   ending = run() catch failure { return io.report(1, "reach: {failure.message}") }

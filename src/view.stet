@@ -3,6 +3,7 @@ import extra/term_ui as ui
 import ./app { App }
 import ./hints
 import ./keypad { Button }
+import ./quitting
 import ./screens/call_screen
 import ./screens/errand_screen
 import ./screens/notebook_screen
@@ -36,7 +37,7 @@ pub fn show(edit app: App) -> Bool {
 
   match app.front {
     some(:hints(shown)) => neighbour(edit app, shown)
-    some(:quit_question) => if confirm_quit(edit app) { wants_to_quit = true }
+    some(:quit_question) => if quitting.show_question(edit app) { wants_to_quit = true }
     some(:notebook(_)) | none => {}
   }
 
@@ -52,18 +53,6 @@ fn escape_and_dial(edit app: App) {
     if app.screen is :call { app.game.press(button) }
     true
   })
-}
-
-fn confirm_quit(edit app: App) -> Bool {
-  var is_confirmed = false
-  ui.dialog("quit", "Quit without saving?", width: :at_most(64), gap: 1, () => {
-    ui.text("Quitting will lose calls that haven't been saved.")
-    is_confirmed = ui.is_pressed(:char('q'), help: "quit anyway")
-    if ui.is_pressed(:escape, help: "keep playing") { app.escape() }
-    ui.key_help()
-  })
-
-  is_confirmed
 }
 
 fn neighbour(edit app: App, shown: Size) {
