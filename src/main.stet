@@ -9,8 +9,8 @@ import terminal
 import extra/term_ui as ui
 import ./app { App }
 import ./autosave { Saver, why_unsaved }
+import ./escape_key { Keyboard }
 import ./game { Game }
-import ./keyboard { Keyboard }
 import ./quitting
 import ./save_file { SaveFile }
 import ./saving
@@ -21,9 +21,6 @@ data Options is cli.Cli {}
 
 // How long the program has to finish after a signal such as SIGTERM.
 const time_to_stop = 5s
-
-// An Esc is held back for 50 ms in case it's Alt, so it reaches the view within about this long.
-const escape_lag = 100ms
 
 type Failure { message: LogLine }
 
@@ -61,14 +58,6 @@ fn load(edit file: SaveFile) -> Game {
   }
 }
 
-// An Esc that was pressed while the question was still showing mustn't hang up.
-fn drop_late_answer(state: State) {
-  went_at = state.app.question_withdrawn_at else return
-  ui.intercept_keys(event => {
-    event is :key(:escape, :plain) and Clock.monotonic() - went_at < escape_lag
-  })
-}
-
 // Takes over the terminal, runs the view until it ends, and then puts the terminal back.
 fn run_on_screen(edit state: State) -> ui.Ending {
   (ending, received) = terminal.full_screen(time_to_stop, screen => with ScreenIo = screen.io() {
@@ -77,7 +66,6 @@ fn run_on_screen(edit state: State) -> ui.Ending {
         if view.show(edit draft.app) { quitting.quit_or_ask(edit draft.app, edit draft.saver) }
         autosave.keep_up(edit draft.app, edit draft.saver)
         quitting.withdraw_question_if_saved(edit draft.app, draft.saver)
-        drop_late_answer(draft)
       })
     }
   })

@@ -10,7 +10,9 @@ fn is_asking(app: App) -> Bool { app.front == :quit_question }
 // Once the player has been asked, the last try at saving is the one in main's `run`.
 pub fn quit_or_ask(edit app: App, edit saver: Saver) {
   claim before ui.quit() {
-    is_asking(old app) or (old saver).has_saved(old app.game) or SaveFile.write returned _
+    (old app).front == :quit_question
+      or (old saver).has_saved(old app.game)
+      or SaveFile.write returned _
   }
 
   if is_asking(app) { return ui.quit() }
@@ -32,7 +34,7 @@ pub fn show_question(edit app: App) -> Bool {
   is_confirmed
 }
 
-// The time is noted, since an Esc may already be on its way as an answer.
+// The time is noted for escape_key.stet, since an Esc may already be on its way as an answer.
 pub fn withdraw_question_if_saved(edit app: App, saver: Saver) {
   if is_asking(app) and saver.has_saved(app.game) {
     app.front = none

@@ -1,8 +1,8 @@
 // Chooses the screen. This runs again after every key, so state changes only inside a handler.
 import extra/term_ui as ui
 import ./app { App }
+import ./escape_key
 import ./hints
-import ./keypad { Button }
 import ./quitting
 import ./screens/call_screen
 import ./screens/errand_screen
@@ -10,7 +10,7 @@ import ./screens/notebook_screen
 
 // Returns true if the player has just pressed q to quit.
 pub fn show(edit app: App) -> Bool {
-  escape_and_dial(edit app)
+  escape_key.intercept(edit app)
 
   var wants_to_quit = false
   ui.column(height: :fill, padding: (1, 0), () => {
@@ -42,17 +42,6 @@ pub fn show(edit app: App) -> Bool {
   }
 
   wants_to_quit
-}
-
-// Esc and a quick digit or * arrive as Alt with that key, but they count as two keys.
-fn escape_and_dial(edit app: App) {
-  ui.intercept_keys(event => {
-    :key(:char(symbol), :alt) = event else return false
-    button = Button.all.first_where(each => each.symbol == symbol) else return false
-    app.escape()
-    if app.screen is :call { app.game.press(button) }
-    true
-  })
 }
 
 fn neighbour(edit app: App, shown: Size) {
