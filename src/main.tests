@@ -8,8 +8,8 @@ import server/scenarios {
   start_command, wait, write_file,
 }
 import ./errands { Errand }
+import ./testing/saves { about, pen, save_of, six_card_calls }
 import ./tour
-import ./undoing { old_save }
 
 const notebook_folder = "/state/reach-a-human-being"
 const notebook_file = "/state/reach-a-human-being/calls.json"
@@ -64,17 +64,12 @@ test "a score outlasts a power cut a second later" with scenarios {
   })
 }
 
-fn saved_as(dialled: [Text]) -> Text {
-  calls = dialled.map(keys => `{"errand":"pen","dialled":"` + keys + `"}`)
-  `{"edition":1,"calls":[` + calls.join(",") + "]}"
-}
-
 test "the notebook outlasts the terminal being closed" with scenarios {
   on_machine(() => {
     player = start_game()
     press(player, "\r13", "wine bar")
     player.signal(:hup)
-    expect player.wait_for_exit(10s) == 129 and read_file(notebook_file) == saved_as(["13"])
+    expect player.wait_for_exit(10s) == 129 and read_file(notebook_file) == save_of(pen(["13"]))
   })
 }
 
@@ -86,7 +81,7 @@ test "each key and each redial is saved within about a quarter of a second" with
       if key is '\r' | 'r' { calls.push("") } else { calls[calls.size - 1].push_char(key) }
       player.type_text("{key}")
       wait(300ms)
-      expect read_file(notebook_file) == saved_as(calls)
+      expect read_file(notebook_file) == save_of(pen(calls))
     }
   })
 }
@@ -110,7 +105,7 @@ test "the last keys are saved before Ctrl-Z suspends the game" with scenarios {
     player.type_text("\r13\x1a")
     wait(300ms)
     expect player.terminal_output().contains(leave_full_screen)
-    expect read_file(notebook_file) == saved_as(["13"])
+    expect read_file(notebook_file) == save_of(pen(["13"]))
   })
 }
 
@@ -122,7 +117,7 @@ test "a later run adds to the calls of an earlier one" with scenarios {
       expect player.wait_for_exit(10s) == 0
     }
 
-    expect read_file(notebook_file) == saved_as(["13", "21"])
+    expect read_file(notebook_file) == save_of(pen(["13", "21"]))
   })
 }
 
@@ -131,7 +126,7 @@ test "a call that was rung back is saved like any other" with scenarios {
     player = start_game()
     press(player, "\r1r412nselected days\r", "call 3")
     wait(300ms)
-    expect read_file(notebook_file) == saved_as(["1", "412", "1"])
+    expect read_file(notebook_file) == save_of(pen(["1", "412", "1"]))
   })
 }
 
@@ -156,7 +151,7 @@ test "the loose ends and the oddities are the same after a quit" with scenarios 
 
 test "an undo adds no call to an old save, before or after a quit" with scenarios {
   on_machine(() => {
-    write_file(notebook_file, old_save)
+    write_file(notebook_file, save_of(six_card_calls))
     for keys in ["\r2139u32u\r", ""] {
       player = start_game()
       press(player, keys, "1 of 8 done")
@@ -177,7 +172,7 @@ test "an undo is saved like any key, even if the call is then as long as it was"
       player.type_text(keys)
       typed.add(keys)
       wait(300ms)
-      expect read_file(notebook_file) == saved_as([typed])
+      expect read_file(notebook_file) == save_of(pen([typed]))
     }
   })
 }
@@ -210,7 +205,7 @@ test "a damaged file is left alone" with scenarios {
 }
 
 test "a file from another edition is left alone" with scenarios {
-  contents = saved_as(["13"]).replace(`"edition":1`, each(`"edition":0`, `"edition":2`))
+  contents = save_of(pen(["13"]), edition: each(0, 2))
   on_machine(() => {
     write_file(notebook_file, contents)
     player = start_command("", has_terminal: true)
@@ -241,7 +236,9 @@ test "a power cut in the middle of a save keeps the earlier calls" with scenario
     power_loss()
     set_disk_fault(:ok)
     press(start_game(), "", "at par")
-    expect [saved_as(["21332"]), saved_as(["21332", "2"])].has(read_file(notebook_file) else "")
+    expect [save_of(pen(["21332"])), save_of(pen(["21332", "2"]))].has(
+      read_file(notebook_file) else ""
+    )
   })
 }
 
@@ -252,7 +249,7 @@ test "a full disk gets a warning, until a save succeeds" with scenarios {
     press(player, "\r13", "Not saved")
     set_disk_fault(:ok)
     expect becomes_true(1s, () => not screen(player).contains("Not saved"))
-    expect read_file(notebook_file) == `{"edition":1,"calls":[{"errand":"pen","dialled":"13"}]}`
+    expect read_file(notebook_file) == save_of(pen(["13"]))
   })
 }
 
@@ -265,7 +262,7 @@ test "the warning says why, even after a path as long as the usual one" with sce
 
     set_disk_fault(:ok)
     wait(1s)
-    expect read_file("/home/somebody/.local{notebook_file}") == saved_as(["13"])
+    expect read_file("/home/somebody/.local{notebook_file}") == save_of(pen(["13"]))
   })
 }
 
@@ -292,18 +289,13 @@ fn move(from: Str, to: Str) {
 
 fn warns(player: HostProcess) -> Bool { screen(player).contains("Not saved") }
 
-// The six calls about the card, and then one about the pen.
-fn old_save_and(dialled: Str) -> Text {
-  old_save.trim_suffix("]}") + `,{"errand":"pen","dialled":"` + dialled + `"}]}`
-}
-
-// Starts with one saved call, copies the six over it, and does the pen.
+// Starts with one saved call, copies the six card calls over it, and does the pen.
 fn play_over_backup() -> HostProcess {
-  write_file(notebook_file, saved_as(["13"]))
+  write_file(notebook_file, save_of(pen(["13"])))
   player = start_game()
-  write_file(notebook_file, old_save)
+  write_file(notebook_file, save_of(six_card_calls))
   press(player, "\r21332", "Not saved: the file has changed")
-  expect read_file(notebook_file) == old_save
+  expect read_file(notebook_file) == save_of(six_card_calls)
   player
 }
 
@@ -312,7 +304,7 @@ test "a backup that's restored during play is left alone, and is the next game" 
     player = play_over_backup()
     press(player, "q", question)
     player.type_text("q")
-    expect player.wait_for_exit(10s) == 1 and read_file(notebook_file) == old_save
+    expect player.wait_for_exit(10s) == 1 and read_file(notebook_file) == save_of(six_card_calls)
 
     words = screen(start_game()).words().list().join(" ")
     expect words.contains("Unblock your card 6 8") and words.contains("Return a pen 0 5")
@@ -326,11 +318,11 @@ test "the save catches up once a changed file is moved away or changed back" wit
     if is_moved {
       move(notebook_file, "backup")
     } else {
-      write_file(notebook_file, saved_as(["13"]))
+      write_file(notebook_file, save_of(pen(["13"])))
     }
 
     expect becomes_true(1s, () => not warns(player))
-    expect read_file(notebook_file) == saved_as(["13", "21332"])
+    expect read_file(notebook_file) == save_of(pen(["13", "21332"]))
     player.type_text("q")
     expect player.wait_for_exit(10s) == 0
   })
@@ -338,13 +330,13 @@ test "the save catches up once a changed file is moved away or changed back" wit
 
 test "a file is known by its contents, and Ctrl-C doesn't save over others" with scenarios {
   on_machine(() => {
-    write_file(notebook_file, old_save)
+    write_file(notebook_file, save_of(six_card_calls))
     player = start_game()
-    write_file("twin", old_save)
+    write_file("twin", save_of(six_card_calls))
     move("twin", notebook_file)
     player.type_text("\r1")
     wait(1s)
-    expect not warns(player) and read_file(notebook_file) == old_save_and("1")
+    expect not warns(player) and read_file(notebook_file) == save_of(six_card_calls + pen(["1"]))
 
     write_file(notebook_file, "hello")
     press(player, "3", "Not saved")
@@ -355,7 +347,7 @@ test "a file is known by its contents, and Ctrl-C doesn't save over others" with
 
 // Removes the folder, and its lock, from under one copy of the game, and does the pen in another.
 fn start_two_copies() -> (HostProcess, HostProcess) {
-  write_file(notebook_file, old_save)
+  write_file(notebook_file, save_of(six_card_calls))
   first = start_game()
   main_host().run_function(() => io.remove_tree(system.any_path(notebook_folder)))
   press(first, "\r13", "Not saved")
@@ -370,13 +362,13 @@ test "a second copy that gets past the lock doesn't save over the first one's ca
     with scenarios {
   on_machine(() => {
     (first, second) = start_two_copies()
-    expect read_file(notebook_file) == old_save_and("13")
+    expect read_file(notebook_file) == save_of(six_card_calls + pen(["13"]))
     expect not warns(first) and warns(second)
 
     press(second, "q", question)
     for player in [first, second] { player.type_text("q") }
     expect first.wait_for_exit(10s) == 0 and second.wait_for_exit(10s) == 1
-    expect read_file(notebook_file) == old_save_and("13")
+    expect read_file(notebook_file) == save_of(six_card_calls + pen(["13"]))
   })
 }
 
@@ -417,8 +409,8 @@ test "whoever changes the file, a game saves just when it's missing or is as tha
   set_time_limit(120s)
   earlier: List<Text> = if earlier_calls { ["13"] } else { [] }
   on_machine(() => {
-    var rivals = start_rivals(if earlier_calls { saved_as(earlier) } else { none })
-    var versions: List<Text> = [saved_as(earlier), old_save]
+    var rivals = start_rivals(if earlier_calls { save_of(pen(earlier)) } else { none })
+    var versions: List<Text> = [save_of(pen(earlier)), save_of(six_card_calls)]
     for turn in turns.first_items(10) {
       match turn {
         :dial(is_first) => rivals[if is_first { 0 } else { 1 }].dial()
@@ -435,7 +427,7 @@ test "whoever changes the file, a game saves just when it's missing or is as tha
       var outcomes = List<Text?>()
       for edit rival in rivals {
         if not rival.is_saved and (found is none or found == rival.known) {
-          its_calls = saved_as(earlier + [rival.dialled])
+          its_calls = save_of(pen(earlier + [rival.dialled]))
           outcomes.push(its_calls)
           if left == its_calls {
             (rival.known, rival.is_saved) = (its_calls, true)
@@ -453,7 +445,7 @@ test "whoever changes the file, a game saves just when it's missing or is as tha
 test "of two copies that save at once, one is saved and the other warns" with scenarios {
   operation = each(1..=40)
   on_machine(() => {
-    var rivals = start_rivals(saved_as(["13"]))
+    var rivals = start_rivals(save_of(pen(["13"])))
     (_, interruption) = sim.pause_at_file_operation(
       operation,
       1m,
@@ -472,7 +464,7 @@ test "of two copies that save at once, one is saved and the other warns" with sc
     wait(1s)
     expect rivals.count(rival => warns(rival.player)) == 1
     for rival in rivals {
-      expect warns(rival.player) or read_file(notebook_file) == saved_as(["13", "{rival.key}"])
+      expect warns(rival.player) or read_file(notebook_file) == save_of(pen(["13", "{rival.key}"]))
     }
   })
 }
@@ -481,7 +473,7 @@ test "a save that fails part of the way isn't taken for somebody else's" with sc
   good_syncs = each(0..=3)
   later_keys = each("", "2")
   on_machine(() => {
-    write_file(notebook_file, old_save)
+    write_file(notebook_file, save_of(six_card_calls))
     player = start_game()
     set_disk_fault(:error_after(good_syncs), optional: true)
     player.type_text("\r13")
@@ -491,29 +483,30 @@ test "a save that fails part of the way isn't taken for somebody else's" with sc
     set_disk_fault(:ok)
     expect becomes_true(1s, () => not warns(player))
     power_loss()
-    expect read_file(notebook_file) == old_save_and("13{later_keys}")
+    expect read_file(notebook_file) == save_of(six_card_calls + pen(["13{later_keys}"]))
   })
 }
 
 test "a signal in the middle of a save loses no key" with scenarios {
   delay = each(0..12) * 10ms
   on_machine(() => {
-    write_file(notebook_file, old_save)
+    write_file(notebook_file, save_of(six_card_calls))
     player = start_game()
     set_disk_fault(:slow(40ms), optional: true)
     player.type_text("\r13")
     wait(240ms + delay)
     player.signal(:term)
-    expect player.wait_for_exit(10s) == 143 and read_file(notebook_file) == old_save_and("13")
+    expect player.wait_for_exit(10s) == 143
+      and read_file(notebook_file) == save_of(six_card_calls + pen(["13"]))
     expect not screen(player).contains("can't save")
   })
 }
 
 fn asks(player: HostProcess) -> Bool { screen(player).contains(question) }
 
-// Starts with the six, and dials 21 with their folder moved away.
+// Starts with the six card calls, and dials 21 with their folder moved away.
 fn play_without_folder() -> HostProcess {
-  write_file(notebook_file, old_save)
+  write_file(notebook_file, save_of(six_card_calls))
   player = start_game()
   move(notebook_folder, "/elsewhere")
   press(player, "\r21", "Not saved")
@@ -543,7 +536,8 @@ test "q asks before it loses a call, until Esc or until the save catches up" wit
     expect becomes_true(1s, () => not asks(player) and not warns(player))
     expect player.exit_code() is none
     player.type_text("q")
-    expect player.wait_for_exit(10s) == 0 and read_file(notebook_file) == old_save_and("21")
+    expect player.wait_for_exit(10s) == 0
+      and read_file(notebook_file) == save_of(six_card_calls + pen(["21"]))
   })
 }
 
@@ -553,7 +547,8 @@ test "the second q tries the save once more" with scenarios {
     press(player, "q", question)
     move("/elsewhere", notebook_folder)
     player.type_text("q")
-    expect player.wait_for_exit(10s) == 0 and read_file(notebook_file) == old_save_and("21")
+    expect player.wait_for_exit(10s) == 0
+      and read_file(notebook_file) == save_of(six_card_calls + pen(["21"]))
   })
 }
 
@@ -601,7 +596,7 @@ test "whenever it's pressed, q saves every call or else asks first" (
   // The times have to be exact, for `wait_for_slot`.
   sim.set_max_delay(0ms)
   on_machine(() => {
-    var kept = saved_as([]), calls: List<Text> = [""], is_in_trouble = starts_in_trouble
+    var kept = save_of([]), calls: List<Text> = [""], is_in_trouble = starts_in_trouble
     write_file(notebook_file, kept)
     player = start_game()
     if is_in_trouble { set_trouble(trouble, true, kept) }
@@ -633,8 +628,8 @@ test "whenever it's pressed, q saves every call or else asks first" (
           player.type_text("q")
           exit_code = player.wait_for_exit(1s)
           if not is_in_trouble {
-            expect exit_code == 0 and read_file(notebook_file) == saved_as(calls)
-          } else if kept == saved_as(calls) {
+            expect exit_code == 0 and read_file(notebook_file) == save_of(pen(calls))
+          } else if kept == save_of(pen(calls)) {
             expect exit_code == 0
           } else if was_asking {
             expect exit_code == 1
@@ -662,7 +657,8 @@ test "q asks among the errands too, and the score outlasts the question" with sc
 
     move("/elsewhere", notebook_folder)
     player.type_text("q")
-    expect player.wait_for_exit(10s) == 0 and read_file(notebook_file) == old_save_and("21332")
+    expect player.wait_for_exit(10s) == 0
+      and read_file(notebook_file) == save_of(six_card_calls + pen(["21332"]))
   })
 }
 
@@ -786,18 +782,19 @@ test "no editing of a search changes the call" (edits: List<(Bool, u8)>) with sc
 
     expect screen_after(player, "\x1b") == call
     player.type_text("q")
-    expect player.wait_for_exit(10s) == 0 and read_file(notebook_file) == saved_as(["13"])
+    expect player.wait_for_exit(10s) == 0 and read_file(notebook_file) == save_of(pen(["13"]))
   })
 }
 
 test "a relative XDG_STATE_HOME is ignored, and what's saved there is left alone" with scenarios {
   stray = "st/reach-a-human-being/calls.json"
   scenarios.run(main, autostart: false, settings: ["HOME=/home/me", "XDG_STATE_HOME=st"], () => {
-    write_file(stray, old_save)
+    write_file(stray, save_of(six_card_calls))
     player = start_game()
     player.type_text("\r21332q")
-    expect player.wait_for_exit(10s) == 0 and read_file(stray) == old_save
-    expect read_file("/home/me/.local/state/reach-a-human-being/calls.json") == saved_as(["21332"])
+    expect player.wait_for_exit(10s) == 0 and read_file(stray) == save_of(six_card_calls)
+    expect read_file("/home/me/.local/state/reach-a-human-being/calls.json")
+      == save_of(pen(["21332"]))
   })
 }
 
@@ -822,7 +819,7 @@ test "the save is under XDG_STATE_HOME just when that's absolute, and otherwise 
     player = start_game()
     player.type_text("\r21332q")
     expect player.wait_for_exit(10s) == 0
-    expect read_file("{folder}/reach-a-human-being/calls.json") == saved_as(["21332"])
+    expect read_file("{folder}/reach-a-human-being/calls.json") == save_of(pen(["21332"]))
     expect scenarios.count_files_containing("21332") == 1
   })
 }
@@ -851,7 +848,7 @@ test "a call that has been saved counts as saved, whatever then happens to the f
     player = start_game()
     player.type_text("\r13")
     wait(1s)
-    expect read_file(notebook_file) == saved_as(["13"])
+    expect read_file(notebook_file) == save_of(pen(["13"]))
 
     match left {
       some(text) => write_file(notebook_file, text)
@@ -900,7 +897,7 @@ test "a relative HOME is followed" with scenarios {
     player = start_game()
     player.type_text("\r13q")
     expect player.wait_for_exit(10s) == 0
-    expect read_file("me/.local/state/reach-a-human-being/calls.json") == saved_as(["13"])
+    expect read_file("me/.local/state/reach-a-human-being/calls.json") == save_of(pen(["13"]))
   })
 }
 
@@ -932,9 +929,9 @@ test "Alt with Left, D, B and F moves and deletes by words" with scenarios {
 test "the last errand stays selected once it's done, until the game starts again" with scenarios {
   calls = Errand.all
     .filter(errand => errand != :fee)
-    .map(errand => `{"errand":"` + errand.name + `","dialled":"` + tour.solution(errand) + `"}`)
+    .flat_map(errand => about(errand.name, [tour.solution(errand)]))
   on_machine(() => {
-    write_file(notebook_file, `{"edition":1,"calls":[` + calls.join(",") + "]}")
+    write_file(notebook_file, save_of(calls))
     first = start_game()
     press(first, "", "7 of 8 done")
     press(first, "\r", "call 1")
@@ -960,6 +957,7 @@ test "a dead end can be rung back and taken back, and both calls are saved" with
     press(player, "u", "Dialled 21 ")
     expect screen(player).contains("Sales: The Platinum offer")
     player.type_text("q")
-    expect player.wait_for_exit(10s) == 0 and read_file(notebook_file) == saved_as(["211", "211u"])
+    expect player.wait_for_exit(10s) == 0
+      and read_file(notebook_file) == save_of(pen(["211", "211u"]))
   })
 }

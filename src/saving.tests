@@ -4,6 +4,7 @@ import ./eavesdropper { Walks, play, play_calls }
 import ./keypad { Button }
 import ./places { Place }
 import ./switchboard { Heard, Line, Recording }
+import ./testing/saves { about, pen, save_of }
 import ./tour
 
 test "a game reads back with the same calls, scores and notebook" (
@@ -29,31 +30,24 @@ test "a game with undos reads back with the same calls, and its notes in the sam
 }
 
 test "an undo is saved in its place in the call, unless it did nothing" {
-  expect encode(play_calls(["u211u332u"]).game)
-    == `{"edition":1,"calls":[{"errand":"pen","dialled":"211u332"}]}`
+  expect encode(play_calls(["u211u332u"]).game) == save_of(pen(["211u332"]))
 }
 
 test "a file with an undo that would have done nothing is refused" {
   dialled = each("u", "1uu", "21332u")
-  expect decode(
-    `{"edition":1,"calls":[{"errand":"pen","dialled":"` + dialled + `"}]}`
-  ) fails :damaged
+  expect decode(save_of(pen([dialled]))) fails :damaged
 }
 
-test "a saved game is a list of calls" {
-  expect decode(`{"edition":1,"calls":[{"errand":"pen","dialled":"21332"}]}`).best(:pen) == 5
-}
+test "a saved game is a list of calls" { expect decode(save_of(pen(["21332"]))).best(:pen) == 5 }
 
 test "a file with keys after the end of a call is refused" {
   // The first is 21332 with its third key damaged, which ends the call at a dead end.
   dialled = each("21132", "2133211")
-  expect decode(
-    `{"edition":1,"calls":[{"errand":"pen","dialled":"` + dialled + `"}]}`
-  ) fails :damaged
+  expect decode(save_of(pen([dialled]))) fails :damaged
 }
 
 test "a file that's cut short is refused, wherever it's cut" {
-  whole = `{"edition":1,"calls":[{"errand":"pen","dialled":"13"},{"errand":"fee","dialled":""}]}`
+  whole = save_of(pen(["13"]) + about("fee", [""]))
   expect decode(whole).calls.size == 2
   expect decode(whole[..each(0..whole.size)]) fails :damaged
 }
@@ -61,15 +55,15 @@ test "a file that's cut short is refused, wherever it's cut" {
 test "anything else is refused" {
   expect decode(`{"edition":1}`) fails :damaged
   expect decode(`{"calls":[]}`) fails :damaged
-  expect decode(`{"edition":1,"calls":[{"errand":"pen","dialled":"2é"}]}`) fails :damaged
+  expect decode(save_of(pen(["2é"]))) fails :damaged
   expect decode("") fails :damaged
-  expect decode(`{"edition":1,"calls":[{"errand":"pen","dialled":"2x"}]}`) fails :damaged
-  expect decode(`{"edition":1,"calls":[{"errand":"rob","dialled":"2"}]}`) fails :damaged
-  expect decode(`{"edition":2,"calls":[]}`) fails :other_edition
+  expect decode(save_of(pen(["2x"]))) fails :damaged
+  expect decode(save_of(about("rob", ["2"]))) fails :damaged
+  expect decode(save_of([], edition: 2)) fails :other_edition
 }
 
 test "a save from an edition with another errand isn't called damaged" {
-  expect decode(`{"edition":2,"calls":[{"errand":"loan","dialled":"21"}]}`) fails :other_edition
+  expect decode(save_of(about("loan", ["21"]), edition: 2)) fails :other_edition
 }
 
 // Another edition may have other errands, keys or fields.

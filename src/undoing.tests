@@ -4,11 +4,9 @@ import ./errands { Errand }
 import ./keypad
 import ./playing { Player, down, escape }
 import ./saving
+import ./testing/saves { save_of, six_card_calls }
 
-// Six calls about the card, as the game saved them before it had undo.
-pub const old_save = `{"edition":1,"calls":[{"errand":"card","dialled":"132"},{"errand":"card","dialled":"412"},{"errand":"card","dialled":"2139"},{"errand":"card","dialled":"21332"},{"errand":"card","dialled":"211"},{"errand":"card","dialled":"1439*"}]}`
-
-fn returning_player() -> Player { Player.new(saving.decode(old_save)) }
+fn returning_player() -> Player { Player.new(saving.decode(save_of(six_card_calls))) }
 
 fn ringing_about(errand: Errand) -> Player {
   var player = returning_player()
