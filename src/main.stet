@@ -103,7 +103,7 @@ fn run() -> ui.Ending {
   ending
 }
 
-fn main() -> u8 {
+pub fn main() -> u8 {
   // The lock is taken before the file is read, or another copy could add to it in between.
   claim before io.read(_, _) { io.lock returned _ }
 

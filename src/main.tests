@@ -2,41 +2,17 @@
 import io
 import sim
 import system
-import extra/tui
 import server/scenarios {
   HostProcess, becomes_true, main_host, power_loss, read_file, run_command, set_disk_fault,
   start_command, wait, write_file,
 }
 import ./errands { Errand }
+import ./testing/machine {
+  asks, leave_full_screen, move, notebook_file, notebook_folder, on_machine, press, question, quit,
+  screen, settle, start_game, warns,
+}
 import ./testing/saves { about, pen, save_of, six_card_calls }
 import ./tour
-
-const notebook_folder = "/state/reach-a-human-being"
-const notebook_file = "/state/reach-a-human-being/calls.json"
-const question = "Quitting will lose calls that haven't been saved."
-const leave_full_screen = "\x1b[?1049l"
-
-fn on_machine(scene: fn()) {
-  scenarios.run(main, autostart: false, settings: ["XDG_STATE_HOME=/state"], scene)
-}
-
-fn screen(player: HostProcess) -> Text {
-  var pane = tui.Pane.new(80, 24, 0)
-  _ = pane.push(player.terminal_output().bytes)
-  pane.frame(0).text()
-}
-
-// Types the keys, and waits for the screen to show the text.
-fn press(player: HostProcess, keys: Str, expected: Str) {
-  player.type_text(keys)
-  expect becomes_true(1s, () => screen(player).contains(expected))
-}
-
-fn start_game() -> HostProcess {
-  player = start_command("", has_terminal: true)
-  press(player, "", "Things to do")
-  player
-}
 
 test "the notebook outlasts a quit, Ctrl-C or SIGTERM in the middle of a call" with scenarios {
   how = each("q", "\x03", "")
@@ -113,8 +89,7 @@ test "a later run adds to the calls of an earlier one" with scenarios {
   on_machine(() => {
     for keys in ["\r13q", "q", "\r21q"] {
       player = start_game()
-      player.type_text(keys)
-      expect player.wait_for_exit(10s) == 0
+      expect quit(player, keys) == 0
     }
 
     expect read_file(notebook_file) == save_of(pen(["13", "21"]))
@@ -138,8 +113,7 @@ test "the loose ends and the oddities are the same after a quit" with scenarios 
     press(first, "\tdoreen", "1 oddity")
     oddities = screen(first)
     press(first, "\x1b", "Dialled")
-    first.type_text("q")
-    expect first.wait_for_exit(10s) == 0
+    expect quit(first) == 0
 
     second = start_game()
     press(second, "n\t", "20 loose ends")
@@ -157,8 +131,7 @@ test "an undo adds no call to an old save, before or after a quit" with scenario
       press(player, keys, "1 of 8 done")
       words = screen(player).words().list().join(" ")
       expect words.contains("Return a pen 1 5 5 ★") and words.contains("Unblock your card 6 8")
-      player.type_text("q")
-      expect player.wait_for_exit(10s) == 0
+      expect quit(player) == 0
     }
   })
 }
@@ -180,8 +153,7 @@ test "an undo is saved like any key, even if the call is then as long as it was"
 test "what was heard after a key that's taken back outlasts a quit" with scenarios {
   on_machine(() => {
     first = start_game()
-    first.type_text("\r132uuuq")
-    expect first.wait_for_exit(10s) == 0
+    expect quit(first, "\r132uuuq") == 0
     press(start_game(), "ntrolley", "Imagine a card")
   })
 }
@@ -209,8 +181,7 @@ test "a file from another edition is left alone" with scenarios {
   on_machine(() => {
     write_file(notebook_file, contents)
     player = start_command("", has_terminal: true)
-    player.type_text("\r2q")
-    expect player.wait_for_exit(10s) == 1 and player.terminal_output().contains("another edition")
+    expect quit(player, "\r2q") == 1 and player.terminal_output().contains("another edition")
     expect read_file(notebook_file) == contents
   })
 }
@@ -254,7 +225,7 @@ test "a full disk gets a warning, until a save succeeds" with scenarios {
 }
 
 test "the warning says why, even after a path as long as the usual one" with scenarios {
-  scenarios.run(main, autostart: false, settings: ["HOME=/home/somebody"], () => {
+  on_machine(["HOME=/home/somebody"], () => {
     player = start_game()
     set_disk_fault(:full)
     press(player, "\r13", "Not saved")
@@ -271,8 +242,7 @@ test "quitting with the notebook unsaved is a failure" with scenarios {
     player = start_game()
     set_disk_fault(:full)
     press(player, "\r1q", question)
-    player.type_text("q")
-    expect player.wait_for_exit(10s) == 1 and screen(player).contains("can't save the notebook")
+    expect quit(player) == 1 and screen(player).contains("can't save the notebook")
   })
 }
 
@@ -282,12 +252,6 @@ test "it says so if there's no terminal" with scenarios {
     expect result.exit_code == 1 and result.stderr.contains("can't use the terminal")
   })
 }
-
-fn move(from: Str, to: Str) {
-  main_host().run_function(() => io.rename(system.any_path(from), system.any_path(to)))
-}
-
-fn warns(player: HostProcess) -> Bool { screen(player).contains("Not saved") }
 
 // Starts with one saved call, copies the six card calls over it, and does the pen.
 fn play_over_backup() -> HostProcess {
@@ -303,8 +267,7 @@ test "a backup that's restored during play is left alone, and is the next game" 
   on_machine(() => {
     player = play_over_backup()
     press(player, "q", question)
-    player.type_text("q")
-    expect player.wait_for_exit(10s) == 1 and read_file(notebook_file) == save_of(six_card_calls)
+    expect quit(player) == 1 and read_file(notebook_file) == save_of(six_card_calls)
 
     words = screen(start_game()).words().list().join(" ")
     expect words.contains("Unblock your card 6 8") and words.contains("Return a pen 0 5")
@@ -323,8 +286,7 @@ test "the save catches up once a changed file is moved away or changed back" wit
 
     expect becomes_true(1s, () => not warns(player))
     expect read_file(notebook_file) == save_of(pen(["13", "21332"]))
-    player.type_text("q")
-    expect player.wait_for_exit(10s) == 0
+    expect quit(player) == 0
   })
 }
 
@@ -340,8 +302,7 @@ test "a file is known by its contents, and Ctrl-C doesn't save over others" with
 
     write_file(notebook_file, "hello")
     press(player, "3", "Not saved")
-    player.type_text("\x03")
-    expect player.wait_for_exit(10s) == 1 and read_file(notebook_file) == "hello"
+    expect quit(player, "\x03") == 1 and read_file(notebook_file) == "hello"
   })
 }
 
@@ -502,8 +463,6 @@ test "a signal in the middle of a save loses no key" with scenarios {
   })
 }
 
-fn asks(player: HostProcess) -> Bool { screen(player).contains(question) }
-
 // Starts with the six card calls, and dials 21 with their folder moved away.
 fn play_without_folder() -> HostProcess {
   write_file(notebook_file, save_of(six_card_calls))
@@ -535,9 +494,7 @@ test "q asks before it loses a call, until Esc or until the save catches up" wit
     move("/elsewhere", notebook_folder)
     expect becomes_true(1s, () => not asks(player) and not warns(player))
     expect player.exit_code() is none
-    player.type_text("q")
-    expect player.wait_for_exit(10s) == 0
-      and read_file(notebook_file) == save_of(six_card_calls + pen(["21"]))
+    expect quit(player) == 0 and read_file(notebook_file) == save_of(six_card_calls + pen(["21"]))
   })
 }
 
@@ -546,9 +503,7 @@ test "the second q tries the save once more" with scenarios {
     player = play_without_folder()
     press(player, "q", question)
     move("/elsewhere", notebook_folder)
-    player.type_text("q")
-    expect player.wait_for_exit(10s) == 0
-      and read_file(notebook_file) == save_of(six_card_calls + pen(["21"]))
+    expect quit(player) == 0 and read_file(notebook_file) == save_of(six_card_calls + pen(["21"]))
   })
 }
 
@@ -656,21 +611,13 @@ test "q asks among the errands too, and the score outlasts the question" with sc
     expect becomes_true(1s, () => screen(player) == before)
 
     move("/elsewhere", notebook_folder)
-    player.type_text("q")
-    expect player.wait_for_exit(10s) == 0
+    expect quit(player) == 0
       and read_file(notebook_file) == save_of(six_card_calls + pen(["21332"]))
   })
 }
 
-// Types the keys, and waits until an Esc at their end can't be the start of another key.
-fn screen_after(player: HostProcess, keys: Str) -> Text {
-  player.type_text(keys)
-  wait(100ms)
-  screen(player)
-}
-
 fn search_after(player: HostProcess, keys: Str) -> Text {
-  (_, some(search)) = screen_after(player, keys).lines()[0].cut_text("Oddities") else {
+  (_, some(search)) = settle(player, keys).lines()[0].cut_text("Oddities") else {
     panic("the notebook has closed: {screen(player)}")
   }
 
@@ -681,7 +628,7 @@ test "Alt edits the search by words, and leaves the call alone" with scenarios {
   alt_backspace = each("\x1b\x7f", "\x1b\x08")
   on_machine(() => {
     player = start_game()
-    call = screen_after(player, "\r13")
+    call = settle(player, "\r13")
     expect ["Your local branch", "call 1", "Dialled 13 "].all(text => call.contains(text))
 
     placeholder = search_after(player, "n")
@@ -690,8 +637,8 @@ test "Alt edits the search by words, and leaves the call alone" with scenarios {
     expect search_after(player, "\x7f{alt_backspace}") == placeholder
     expect search_after(player, "local branch\x1bbx") == "local xbranch"
     expect search_after(player, "\x1bf\x1br\x1bqy") == "local xbranchy"
-    expect screen_after(player, "\x1b") == call
-    for keys in [alt_backspace, "\x1bb", "\x1bu"] { expect screen_after(player, keys) == call }
+    expect settle(player, "\x1b") == call
+    for keys in [alt_backspace, "\x1bb", "\x1bu"] { expect settle(player, keys) == call }
   })
 }
 
@@ -741,9 +688,7 @@ test "with no search to edit, Alt does nothing with any key on any screen" with 
   on_machine(() => {
     player = start_at(start)
     before = screen(player)
-    for key in keys_off_the_keypad() {
-      expect (key, screen_after(player, "\x1b{key}")) == (key, before)
-    }
+    for key in keys_off_the_keypad() { expect (key, settle(player, "\x1b{key}")) == (key, before) }
 
     expect player.exit_code() is none
   })
@@ -754,13 +699,13 @@ test "Esc and a digit or * do the same together as apart, on any screen" with sc
   key = each("0", "2", "9", "*")
   on_machine(() => {
     hurried = start_at(start)
-    together = screen_after(hurried, "\x1b{key}")
+    together = settle(hurried, "\x1b{key}")
     hurried.signal(:kill)
     _ = hurried.wait_for_exit(10s)
 
     patient = start_at(start)
-    _ = screen_after(patient, "\x1b")
-    expect screen_after(patient, key) == together
+    _ = settle(patient, "\x1b")
+    expect settle(patient, key) == together
   })
 }
 
@@ -772,7 +717,7 @@ test "no editing of a search changes the call" (edits: List<(Bool, u8)>) with sc
   ways_out = ["\r", "\x1b", "\x03", "\x1a"]
   on_machine(() => {
     player = start_game()
-    call = screen_after(player, "\r13")
+    call = settle(player, "\r13")
     player.type_text("nlocal branch")
     for (has_alt, choice) in edits.first_items(20) {
       key = keys[choice % keys.size]
@@ -780,19 +725,17 @@ test "no editing of a search changes the call" (edits: List<(Bool, u8)>) with sc
       wait(100ms)
     }
 
-    expect screen_after(player, "\x1b") == call
-    player.type_text("q")
-    expect player.wait_for_exit(10s) == 0 and read_file(notebook_file) == save_of(pen(["13"]))
+    expect settle(player, "\x1b") == call
+    expect quit(player) == 0 and read_file(notebook_file) == save_of(pen(["13"]))
   })
 }
 
 test "a relative XDG_STATE_HOME is ignored, and what's saved there is left alone" with scenarios {
   stray = "st/reach-a-human-being/calls.json"
-  scenarios.run(main, autostart: false, settings: ["HOME=/home/me", "XDG_STATE_HOME=st"], () => {
+  on_machine(["HOME=/home/me", "XDG_STATE_HOME=st"], () => {
     write_file(stray, save_of(six_card_calls))
     player = start_game()
-    player.type_text("\r21332q")
-    expect player.wait_for_exit(10s) == 0 and read_file(stray) == save_of(six_card_calls)
+    expect quit(player, "\r21332q") == 0 and read_file(stray) == save_of(six_card_calls)
     expect read_file("/home/me/.local/state/reach-a-human-being/calls.json")
       == save_of(pen(["21332"]))
   })
@@ -815,10 +758,9 @@ test "the save is under XDG_STATE_HOME just when that's absolute, and otherwise 
   state_home: Text = if is_absolute { "/state" } else { names.join("/") }
   folder: Str = if is_absolute { "/state" } else { "/home/me/.local/state" }
   setting = "XDG_STATE_HOME={state_home}"
-  scenarios.run(main, autostart: false, settings: ["HOME=/home/me", setting], () => {
+  on_machine(["HOME=/home/me", setting], () => {
     player = start_game()
-    player.type_text("\r21332q")
-    expect player.wait_for_exit(10s) == 0
+    expect quit(player, "\r21332q") == 0
     expect read_file("{folder}/reach-a-human-being/calls.json") == save_of(pen(["21332"]))
     expect scenarios.count_files_containing("21332") == 1
   })
@@ -857,8 +799,7 @@ test "a call that has been saved counts as saved, whatever then happens to the f
 
     wait(1s)
     expect not warns(player)
-    player.type_text("q")
-    expect player.wait_for_exit(10s) == 0 and read_file(notebook_file) == left
+    expect quit(player) == 0 and read_file(notebook_file) == left
     expect not player.terminal_output().contains(question)
   })
 }
@@ -875,15 +816,14 @@ test "Esc and a quick digit answer the question, and then dial" with scenarios {
     expect ["Everyday banking", "call 1"].all(text => screen(player).contains(text))
     expect warns(player) and not asks(player)
 
-    player.type_text("\x03")
-    expect player.wait_for_exit(10s) == 1 and read_file(notebook_file) == ""
+    expect quit(player, "\x03") == 1 and read_file(notebook_file) == ""
   })
 }
 
 test "with no HOME and no absolute XDG_STATE_HOME, there's nowhere to keep the notebook"
     with scenarios {
   variables = each("", "XDG_STATE_HOME=st")
-  scenarios.run(main, autostart: false, () => {
+  on_machine([], () => {
     before = main_host().run_function(() => io.list_names(system.any_path(".")))
     result = run_command(variables)
     expect result.exit_code == 1 and result.stderr.contains("nowhere to keep the notebook")
@@ -892,17 +832,16 @@ test "with no HOME and no absolute XDG_STATE_HOME, there's nowhere to keep the n
 }
 
 test "a relative HOME is followed" with scenarios {
-  scenarios.run(main, autostart: false, settings: ["HOME=me", "XDG_STATE_HOME="], () => {
+  on_machine(["HOME=me", "XDG_STATE_HOME="], () => {
     main_host().run_function(() => io.make_folders(system.any_path("me")))
     player = start_game()
-    player.type_text("\r13q")
-    expect player.wait_for_exit(10s) == 0
+    expect quit(player, "\r13q") == 0
     expect read_file("me/.local/state/reach-a-human-being/calls.json") == save_of(pen(["13"]))
   })
 }
 
 test "it gives its usage, and refuses an operand, with no terminal or HOME" with scenarios {
-  scenarios.run(main, autostart: false, () => {
+  on_machine([], () => {
     help = run_command("--help")
     expect help.exit_code == 0 and help.stdout.starts_with("usage: reach")
 
@@ -939,8 +878,7 @@ test "the last errand stays selected once it's done, until the game starts again
     press(first, "522*63232\r", "8 of 8 done")
     press(first, "\r", "call 2")
     expect screen(first).contains("Get a fee refunded")
-    first.type_text("q")
-    expect first.wait_for_exit(10s) == 0
+    expect quit(first) == 0
 
     second = start_game()
     press(second, "\r", "call 2")
@@ -956,8 +894,6 @@ test "a dead end can be rung back and taken back, and both calls are saved" with
     expect screen(player).contains("The line is dead")
     press(player, "u", "Dialled 21 ")
     expect screen(player).contains("Sales: The Platinum offer")
-    player.type_text("q")
-    expect player.wait_for_exit(10s) == 0
-      and read_file(notebook_file) == save_of(pen(["211", "211u"]))
+    expect quit(player) == 0 and read_file(notebook_file) == save_of(pen(["211", "211u"]))
   })
 }
