@@ -1,5 +1,6 @@
 // When the game is saved, what outlasts it, and what happens if the disk fails.
 import server/scenarios { becomes_true, power_loss, read_file, set_disk_fault, wait, write_file }
+import ./testing/console { ctrl_c, ctrl_z, escape, tidy }
 import ./testing/machine {
   leave_full_screen, notebook_file, on_machine, press, quit, screen, start_game,
 }
@@ -34,7 +35,7 @@ test "steady dialling doesn't put off the save" with scenarios {
 test "the last keys are saved before Ctrl-Z suspends the game" with scenarios {
   on_machine(() => {
     player = start_game()
-    player.type_text("\r13\x1a")
+    player.type_text("\r13{ctrl_z}")
     wait(300ms)
     expect player.terminal_output().contains(leave_full_screen)
     expect read_file(notebook_file) == save_of(pen(["13"]))
@@ -88,14 +89,14 @@ test "a later run adds to the calls of an earlier one" with scenarios {
 }
 
 test "the notebook outlasts a quit, Ctrl-C or SIGTERM in the middle of a call" with scenarios {
-  how = each("q", "\x03", "")
+  how = each("q", ctrl_c, "")
   on_machine(() => {
     first = start_game()
     press(first, "\r13", "wine bar")
     if how.is_empty() { first.signal(:term) } else { first.type_text(how) }
     expect first.wait_for_exit(10s) == match how {
       "q" => 0
-      "\x03" => 130
+      console.ctrl_c => 130
       else => 143
     }
 
@@ -120,7 +121,7 @@ test "the loose ends and the oddities are the same after a quit" with scenarios 
     loose_ends = screen(first)
     press(first, "\tdoreen", "1 oddity")
     oddities = screen(first)
-    press(first, "\x1b", "Dialled")
+    press(first, escape, "Dialled")
     expect quit(first) == 0
 
     second = start_game()
@@ -137,7 +138,7 @@ test "an undo adds no call to an old save, before or after a quit" with scenario
     for keys in ["\r2139u32u\r", ""] {
       player = start_game()
       press(player, keys, "1 of 8 done")
-      words = screen(player).words().list().join(" ")
+      words = tidy(screen(player))
       expect words.contains("Return a pen 1 5 5 ★") and words.contains("Unblock your card 6 8")
       expect quit(player) == 0
     }
@@ -211,7 +212,7 @@ test "the warning says why, even after a path as long as the usual one" with sce
     player = start_game()
     set_disk_fault(:full)
     press(player, "\r13", "Not saved")
-    expect screen(player).words().list().join(" ").contains("the disk is full")
+    expect tidy(screen(player)).contains("the disk is full")
 
     set_disk_fault(:ok)
     wait(1s)

@@ -184,6 +184,3 @@ pub fn Played.forks(self) -> List<Fork> {
 
   forks
 }
-
-// Returns the words inside a row of a panel, with one space between each.
-pub fn tidy(row: Str) -> Text { row.replace("│", " ").words().list().join(" ") }

@@ -1,5 +1,6 @@
 // Esc and Alt, as a terminal sends them. quitting.tests has Esc as an answer to q's question.
 import server/scenarios { HostProcess, read_file, set_disk_fault, wait }
+import ./testing/console { alt, alt_left, backspace, ctrl_c, ctrl_h, ctrl_z, down, end, escape }
 import ./testing/machine { notebook_file, on_machine, press, quit, screen, settle, start_game }
 import ./testing/saves { pen, save_of }
 
@@ -13,8 +14,19 @@ fn search_after(player: HostProcess, keys: Str) -> Text {
 
 // Among the errands, on a call, at a dead end, at the clerk, under a hint, in the notebook, and at
 // the question that q asks on a full disk.
-fn keys_to_any_screen() -> Str {
-  each("\x1b[B", "\r13", "\r211", "\r21332", "h", "\r13h", "n", "\r13n\t\x1b[B", "\r211n", "\r13q")
+fn keys_to_any_screen() -> Text {
+  each<Text>(
+    down,
+    "\r13",
+    "\r211",
+    "\r21332",
+    "h",
+    "\r13h",
+    "n",
+    "\r13n\t{down}",
+    "\r211n",
+    "\r13q",
+  )
 }
 
 // The disk is full, so that the screen has all that there is to know.
@@ -39,7 +51,7 @@ fn keys_off_the_keypad() -> List<Text> {
 }
 
 test "Alt edits the search by words, and leaves the call alone" with scenarios {
-  alt_backspace = each("\x1b\x7f", "\x1b\x08")
+  alt_backspace = alt(each(backspace, ctrl_h))
   on_machine(() => {
     player = start_game()
     call = settle(player, "\r13")
@@ -48,11 +60,11 @@ test "Alt edits the search by words, and leaves the call alone" with scenarios {
     placeholder = search_after(player, "n")
     expect search_after(player, "local branch{alt_backspace}") == "local"
     expect search_after(player, "x") == "local x"
-    expect search_after(player, "\x7f{alt_backspace}") == placeholder
-    expect search_after(player, "local branch\x1bbx") == "local xbranch"
-    expect search_after(player, "\x1bf\x1br\x1bqy") == "local xbranchy"
-    expect settle(player, "\x1b") == call
-    for keys in [alt_backspace, "\x1bb", "\x1bu"] { expect settle(player, keys) == call }
+    expect search_after(player, "{backspace}{alt_backspace}") == placeholder
+    expect search_after(player, "local branch" + alt("b") + "x") == "local xbranch"
+    expect search_after(player, alt("f") + alt("r") + alt("q") + "y") == "local xbranchy"
+    expect settle(player, escape) == call
+    for keys in [alt_backspace, alt("b"), alt("u")] { expect settle(player, keys) == call }
   })
 }
 
@@ -61,13 +73,13 @@ test "Alt with Left, D, B and F moves and deletes by words" with scenarios {
     player = start_game()
     press(player, "\r13nwine bar trolley", "0 pages")
 
-    _ = search_after(player, "\x1b[1;3D")
-    expect search_after(player, "\x1bd") == "wine bar"
+    _ = search_after(player, alt_left)
+    expect search_after(player, alt("d")) == "wine bar"
     expect ["╭ 1 page ─", "Your local branch"].all(text => screen(player).contains(text))
-    expect search_after(player, "\x1bb\x1bb\x1bfx") == "winex bar"
+    expect search_after(player, alt("b") + alt("b") + alt("f") + "x") == "winex bar"
 
     // The screen doesn't show the space at the end, until there's something after it.
-    expect search_after(player, "\x1b[Fy") == "winex bar y"
+    expect search_after(player, "{end}y") == "winex bar y"
   })
 }
 
@@ -76,18 +88,18 @@ test "no editing of a search changes the call" (edits: List<(Bool, u8)>) with sc
   keys = keys_off_the_keypad()
 
   // Without Alt, these ring back, close the notebook, quit and suspend.
-  ways_out = ["\r", "\x1b", "\x03", "\x1a"]
+  ways_out = ["\r", escape, ctrl_c, ctrl_z]
   on_machine(() => {
     player = start_game()
     call = settle(player, "\r13")
     player.type_text("nlocal branch")
     for (has_alt, choice) in edits.first_items(20) {
       key = keys[choice % keys.size]
-      player.type_text(if has_alt or ways_out.has(key) { "\x1b{key}" } else { key })
+      player.type_text(if has_alt or ways_out.has(key) { alt(key) } else { key })
       wait(100ms)
     }
 
-    expect settle(player, "\x1b") == call
+    expect settle(player, escape) == call
     expect quit(player) == 0 and read_file(notebook_file) == save_of(pen(["13"]))
   })
 }
@@ -98,7 +110,7 @@ test "with no search to edit, Alt does nothing with any key on any screen" with 
   on_machine(() => {
     player = start_at(start)
     before = screen(player)
-    for key in keys_off_the_keypad() { expect (key, settle(player, "\x1b{key}")) == (key, before) }
+    for key in keys_off_the_keypad() { expect (key, settle(player, alt(key))) == (key, before) }
 
     expect player.exit_code() is none
   })
@@ -108,12 +120,12 @@ test "Esc and a quick digit are two keys, and so are Esc and a slow Backspace" w
   on_machine(() => {
     player = start_game()
     press(player, "\r13n", "Notebook")
-    press(player, "\x1b2", "Dialled 132 ")
+    press(player, "{escape}2", "Dialled 132 ")
     expect screen(player).contains("Sales: The Platinum offer")
 
-    player.type_text("n\x1b")
+    player.type_text("n{escape}")
     wait(500ms)
-    press(player, "\x7f", "Dialled 132* ")
+    press(player, backspace, "Dialled 132* ")
   })
 }
 
@@ -122,12 +134,12 @@ test "Esc and a digit or * do the same together as apart, on any screen" with sc
   key = each("0", "2", "9", "*")
   on_machine(() => {
     hurried = start_at(start)
-    together = settle(hurried, "\x1b{key}")
+    together = settle(hurried, "{escape}{key}")
     hurried.signal(:kill)
     _ = hurried.wait_for_exit(10s)
 
     patient = start_at(start)
-    _ = settle(patient, "\x1b")
+    _ = settle(patient, escape)
     expect settle(patient, key) == together
   })
 }

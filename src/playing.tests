@@ -2,18 +2,15 @@
 // eavesdropper's transcript after each key.
 import extra/term_ui as ui
 import ./app { App }
-import ./eavesdropper { Played, Walks, keys_of, tidy }
+import ./eavesdropper { Played, Walks, keys_of }
 import ./errands { Errand }
 import ./game { Game }
 import ./keypad
 import ./places { Place }
 import ./switchboard { Prompt }
+import ./testing/console { down, escape, tidy, up }
 import ./tour
 import ./view
-
-pub const up = "\x1b[A"
-pub const down = "\x1b[B"
-pub const escape = "\x1b"
 
 pub data Player { app: App, session: ui.Session }
 

@@ -1,6 +1,7 @@
 // What q does when some calls can't be saved.
 import sim
 import server/scenarios { HostProcess, becomes_true, read_file, set_disk_fault, wait, write_file }
+import ./testing/console { backspace, click, ctrl_c, down, escape }
 import ./testing/machine {
   asks, move, notebook_file, notebook_folder, on_machine, press, question, quit, screen, start_game,
   warns,
@@ -34,13 +35,13 @@ test "q asks before it loses a call, until Esc or until the save catches up" wit
     press(player, "q", question)
     asking = screen(player)
     expect warns(player) and asking.contains("q quit anyway  escape keep playing")
-    for key in "3ur*\x7fnh\r\t".chars {
+    for key in "3ur*{backspace}nh\r\t".chars {
       player.type_text("{key}")
       wait(100ms)
       expect screen(player) == asking
     }
 
-    player.type_text("\x1b")
+    player.type_text(escape)
     expect becomes_true(1s, () => screen(player) == before)
 
     press(player, "q", question)
@@ -57,9 +58,9 @@ test "q asks among the errands too, and the score outlasts the question" with sc
     press(player, "332\r", "1 of 8 done")
     before = screen(player)
     press(player, "q", question)
-    player.type_text("\x1b[B\r\x1b[<0;10;9M")  // Down, Enter and a click
+    player.type_text("{down}\r{click(9, 8)}")
     wait(100ms)
-    player.type_text("\x1b")
+    player.type_text(escape)
     expect becomes_true(1s, () => screen(player) == before)
 
     move("/elsewhere", notebook_folder)
@@ -83,7 +84,7 @@ test "Ctrl-C and signals neither ask nor wait for an answer" with scenarios {
   on_machine(() => {
     player = play_without_folder()
     if is_asking { press(player, "q", question) }
-    if is_signal { player.signal(:term) } else { player.type_text("\x03") }
+    if is_signal { player.signal(:term) } else { player.type_text(ctrl_c) }
     expect player.wait_for_exit(10s) == if is_signal { 143 } else { 1 }
     expect player.terminal_output().contains(question) == is_asking
   })
@@ -97,11 +98,11 @@ test "Esc and a quick digit answer the question, and then dial" with scenarios {
     write_file(notebook_file, "")
     press(player, "2", "Not saved")
     press(player, "q", question)
-    press(player, "\x1b3", "Dialled 1323 ")
+    press(player, "{escape}3", "Dialled 1323 ")
     expect ["Everyday banking", "call 1"].all(text => screen(player).contains(text))
     expect warns(player) and not asks(player)
 
-    expect quit(player, "\x03") == 1 and read_file(notebook_file) == ""
+    expect quit(player, ctrl_c) == 1 and read_file(notebook_file) == ""
   })
 }
 
@@ -115,10 +116,10 @@ test "an Esc that answers the question doesn't hang up, even as the save catches
     set_disk_fault(:slow(60ms))
     move("/elsewhere", notebook_folder)
     wait(delay)
-    if asks(player) { player.type_text("\x1b") }
+    if asks(player) { player.type_text(escape) }
     wait(1s)
     expect screen(player).contains("Dialled 21 ") and not asks(player) and not warns(player)
-    press(player, "\x1b", "Things to do")
+    press(player, escape, "Things to do")
   })
 }
 
@@ -181,7 +182,7 @@ test "whenever it's pressed, q saves every call or else asks first" (
           set_trouble(trouble, is_in_trouble, kept)
         }
         :pause => wait(250ms)
-        :back_out => if was_asking { player.type_text("\x1b") }
+        :back_out => if was_asking { player.type_text(escape) }
         :quit => {
           player.type_text("q")
           exit_code = player.wait_for_exit(1s)

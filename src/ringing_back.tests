@@ -3,8 +3,9 @@ import extra/term_ui as ui
 import ./eavesdropper { Walks, play }
 import ./keypad
 import ./parts { Part }
-import ./playing { Player, down, escape, up }
+import ./playing { Player }
 import ./saving
+import ./testing/console { click, down, escape, up }
 import ./view
 
 // `start` leaves the player on a call or among the errands. From there, they pick an entry by
@@ -94,14 +95,11 @@ test "an oddity's route ends with its key" {
 }
 
 // Clicks on the first place where the screen has this text.
-fn Player.click(edit self, text: Str) -> List<Text> {
+fn Player.click_on(edit self, text: Str) -> List<Text> {
   frame =
     @session.render((edit provider) => with ui.View = edit provider { _ = view.show(edit @app) })
   for row, line in frame.text().lines() {
-    if line.cut_text(text) is (before, some(_)) {
-      at = "{before.char_count() + 1};{row + 1}"
-      return @after("\x1b[<0;{at}M\x1b[<0;{at}m")
-    }
+    if line.cut_text(text) is (before, some(_)) { return @after(click(before.char_count(), row)) }
   }
 
   panic("no {text} in {frame.text()}")
@@ -112,9 +110,9 @@ test "a part and an entry can be chosen with the mouse, and rung back" {
   opened = player.after("\r132r21332n")
   expect opened[1] == "╭ 6 pages ╮╭ Customer Delight: Doreen ╮"
 
-  oddities = player.click("Oddities")
+  oddities = player.click_on("Oddities")
   expect oddities[1].starts_with("╭ 2 oddities ╮") and oddities.has("Route: 132")
-  expect player.click("Your local branch 2 → Doreen").has("Route: 21332")
+  expect player.click_on("Your local branch 2 → Doreen").has("Route: 21332")
 
   rows = player.after("\r")
   expect rows[..2] == ["Return a pen call 3", "╭ Customer Delight: Doreen ╮"]

@@ -2,6 +2,7 @@
 import server/scenarios {
   HostProcess, becomes_true, power_loss, read_file, set_disk_fault, wait, write_file,
 }
+import ./testing/console { ctrl_c, tidy }
 import ./testing/machine {
   move, notebook_file, on_machine, press, question, quit, screen, start_game, warns,
 }
@@ -23,7 +24,7 @@ test "a backup that's restored during play is left alone, and is the next game" 
     press(player, "q", question)
     expect quit(player) == 1 and read_file(notebook_file) == save_of(six_card_calls)
 
-    words = screen(start_game()).words().list().join(" ")
+    words = tidy(screen(start_game()))
     expect words.contains("Unblock your card 6 8") and words.contains("Return a pen 0 5")
   })
 }
@@ -56,7 +57,7 @@ test "a file is known by its contents, and Ctrl-C doesn't save over others" with
 
     write_file(notebook_file, "hello")
     press(player, "3", "Not saved")
-    expect quit(player, "\x03") == 1 and read_file(notebook_file) == "hello"
+    expect quit(player, ctrl_c) == 1 and read_file(notebook_file) == "hello"
   })
 }
 

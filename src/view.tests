@@ -2,6 +2,9 @@
 import extra/tui { Frame }
 import ./errands { Errand }
 import ./game { Game }
+import ./testing/console {
+  backspace, ctrl_h, down, escape, kitty_escape, page_down, row_with, shift_tab, tidy, up,
+}
 import ./tour
 
 fn frame_after(keys: Str, size: (Int, Int) = (80, 24)) -> Frame {
@@ -12,12 +15,6 @@ fn frame_after(keys: Str, size: (Int, Int) = (80, 24)) -> Frame {
 
 // Returns the text on the screen after these keys are typed.
 fn screen_after(keys: Str, size: (Int, Int) = (80, 24)) -> Text { frame_after(keys, size).text() }
-
-// Returns the words of the first row that has this text, without its border.
-fn row_with(screen: Str, text: Str) -> Text {
-  row = screen.lines().first_where(line => line.contains(text)) else panic("no {text} in {screen}")
-  row.replace("│", "").words().list().join(" ")
-}
 
 test "the first screen lists the errands with their pars" {
   expect row_with(screen_after(""), "Return a pen") == "Return a pen 0 5"
@@ -44,10 +41,12 @@ test "the help line says that digits dial, until the call is over" {
   expect not screen_after("\r211").contains("0 to 9")
 }
 
-test "Backspace is the star button" { expect screen_after("\r13\x7f") == screen_after("\r13*") }
+test "Backspace is the star button" {
+  expect screen_after("\r13{backspace}") == screen_after("\r13*")
+}
 
 test "Backspace goes back on a terminal that sends it as Ctrl-H" {
-  expect screen_after("\r13\x08") == screen_after("\r13*")
+  expect screen_after("\r13{ctrl_h}") == screen_after("\r13*")
 }
 
 test "an option says where it led only once it's been tried" {
@@ -64,7 +63,7 @@ test "reaching the clerk is scored against par" {
   expect screen_after("\r132332").contains("in 6 keys. That's 1 over par.")
   expect screen_after("\r21332").contains("in 5 keys. That's par.")
   expect row_with(screen_after("\r132332\r"), "Return a pen") == "Return a pen 1 5 6 ✓ done"
-  expect row_with(screen_after("\r132332r21332\x1b"), "Return a pen")
+  expect row_with(screen_after("\r132332r21332{escape}"), "Return a pen")
     == "Return a pen 2 5 5 ★ at par"
 }
 
@@ -79,13 +78,8 @@ test "a long call shows its latest keys" {
     .ends_with("**13 102 keys, par 5")
 }
 
-const down = "\x1b[B"
-const up = "\x1b[A"
-const page_down = "\x1b[6~"
-const escape = "\x1b[27u"  // Unlike a bare Esc, this isn't Alt with the key that follows.
-
 test "a key does the same on every screen, whichever way the terminal sends it" {
-  (usual, other) = each(("\x7f", "\x08"), (up, "\x1bOA"), (down, "\x1bOB"), ("\r", "\x1bOM"))
+  (usual, other) = each((backspace, ctrl_h), (up, "\x1bOA"), (down, "\x1bOB"), ("\r", "\x1bOM"))
   before = each(down, "\r13", "\r211", "\r21332", "\r13n{up}", "\r13nwine", "\r13h")
   expect screen_after(before + other) == screen_after(before + usual)
 }
@@ -110,7 +104,7 @@ test "typing searches, even with the letters and digits that are shortcuts elsew
   screen = screen_after("\r2r13nspecially")
   expect screen.contains("1 page") and screen.contains("Sales: Exciting offers")
   expect screen_after("\r13nqr2").contains("You haven't heard anything like that.")
-  expect screen_after("\r13nqr2\x1b") == screen_after("\r13")
+  expect screen_after("\r13nqr2{escape}") == screen_after("\r13")
 }
 
 test "a page is found by its heading or an option, typed as it's shown" {
@@ -132,8 +126,6 @@ test "the words that were found are marked" {
   expect ui.highlighted_text(frame_after("\r13nWINE")).contains("wine")
 }
 
-const shift_tab = "\x1b[Z"
-
 test "the notebook opens on Pages, and Tab goes round the parts" {
   (keys, title, count) = each(
     ("", "Pages", "3 pages"),
@@ -142,7 +134,7 @@ test "the notebook opens on Pages, and Tab goes round the parts" {
     ("\t\t\t", "Pages", "3 pages"),
     (shift_tab, "Oddities", "0 oddities"),
     (shift_tab + shift_tab, "Loose ends", "14 loose ends"),
-    ("\t{escape}n", "Pages", "3 pages"),
+    ("\t{kitty_escape}n", "Pages", "3 pages"),
   )
 
   frame = frame_after("\r13n{keys}")
@@ -215,7 +207,8 @@ test "the reply that an undo brings back starts at its top" {
 test "the arrows choose an errand, and another errand's clerk is no help" {
   screen = screen_after("{down}\r21332")
   expect screen.contains("Unblock your card") and screen.contains("Doreen is ever so sorry")
-  expect row_with(screen_after("{down}\r21332\x1b"), "Unblock your card") == "Unblock your card 1 8"
+  expect row_with(screen_after("{down}\r21332{escape}"), "Unblock your card")
+    == "Unblock your card 1 8"
 }
 
 test "after a success, the next errand is selected" {
@@ -236,11 +229,12 @@ test "hints come one at a time, and are about the chosen errand" {
 }
 
 test "asking for a hint leaves the call and the notebook alone" {
-  expect screen_after("\r1h3\x1b") == screen_after("\r1")
-  expect screen_after("\rhh{escape}nvolunteer").contains("You haven't heard")
+  expect screen_after("\r1h3{escape}") == screen_after("\r1")
+  expect screen_after("\rhh{kitty_escape}nvolunteer").contains("You haven't heard")
 }
 
-fn squeezed(text: Str) -> Text { text.replace("│", "").words().list().join("") }
+// With no spaces, it doesn't matter where the lines break.
+fn unspaced(text: Str) -> Text { tidy(text).replace(" ", "") }
 
 test "all that's ever said fits on an 80 by 24 screen, beside the notes of a full notebook" {
   set_time_limit(120s)
@@ -255,11 +249,11 @@ test "all that's ever said fits on an 80 by 24 screen, beside the notes of a ful
 
       var session = ui.Session.new((80, 24))
       frame = session.render((edit provider) => with ui.View = edit provider { _ = show(edit app) })
-      screen = squeezed(frame.text())
+      screen = unspaced(frame.text())
       var said: List<Text> = heard.asides + [heard.recording.speech, heard.step?.remark else ""]
       for prompt in heard.recording.prompts { said.push(prompt.label) }
       if place.kind is :clerk { said += [app.errand.ending(), "You reached a human being"] }
-      for text in said { expect screen.contains(squeezed(text)) }
+      for text in said { expect screen.contains(unspaced(text)) }
     }
   }
 }

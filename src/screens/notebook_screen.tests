@@ -1,10 +1,7 @@
 // Compares all that the notebook draws, word for word, with what an eavesdropper heard.
-import ../eavesdropper { Entry, Fork, Played, Walks, play, play_calls, play_everything, tidy }
+import ../eavesdropper { Entry, Fork, Played, Walks, play, play_calls, play_everything }
+import ../testing/console { down, page_down, page_up, tidy }
 import ../tour
-
-const down = "\x1b[B"
-const page_up = "\x1b[5~"
-const page_down = "\x1b[6~"
 
 // The notebook, open on a screen that's 80 columns wide.
 data Desk { game: Game, session: ui.Session, reading: Reading = Reading {} }
