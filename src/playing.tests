@@ -1,30 +1,13 @@
 // Plays generated games through the real keys, and compares the call screen and the scores with an
 // eavesdropper's transcript after each key.
-import extra/term_ui as ui
-import ./app { App }
 import ./eavesdropper { Played, Walks, keys_of }
 import ./errands { Errand }
-import ./game { Game }
 import ./keypad
 import ./places { Place }
 import ./switchboard { Prompt }
 import ./testing/console { down, escape, tidy, up }
+import ./testing/player { Player }
 import ./tour
-import ./view
-
-pub data Player { app: App, session: ui.Session }
-
-pub fn Player.new(take game: Game = Game.new()) -> Player {
-  Player { app: App.new(game), session: ui.Session.new((80, 24)) }
-}
-
-// Types the keys, and returns the rows of the screen that aren't blank.
-pub fn Player.after(edit self, keys: Str) -> List<Text> {
-  @session.send_keys(keys)
-  frame =
-    @session.render((edit provider) => with ui.View = edit provider { _ = view.show(edit @app) })
-  frame.text().replace("─", "").lines().map(row => tidy(row)).filter(row => not row.is_empty())
-}
 
 fn par(errand: Errand) -> Size { tour.solution(errand).size }
 

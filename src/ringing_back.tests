@@ -1,12 +1,10 @@
 // Presses Enter in the notebook, through the real keys.
-import extra/term_ui as ui
 import ./eavesdropper { Walks, play }
 import ./keypad
 import ./parts { Part }
-import ./playing { Player }
 import ./saving
-import ./testing/console { click, down, escape, up }
-import ./view
+import ./testing/console { down, escape, up }
+import ./testing/player { Player }
 
 // `start` leaves the player on a call or among the errands. From there, they pick an entry by
 // `choice` and ring back, which has to be just like redialling and pressing `route`.
@@ -92,17 +90,6 @@ test "an oddity's route ends with its key" {
   rows = player.after("\r522*132r132r21332n\t\t{down}\r")
   expect rows[..2] == ["Return a pen call 4", "╭ Sales: The Platinum offer ╮"]
   expect rows.has("Dialled 132 3 keys, par 5")
-}
-
-// Clicks on the first place where the screen has this text.
-fn Player.click_on(edit self, text: Str) -> List<Text> {
-  frame =
-    @session.render((edit provider) => with ui.View = edit provider { _ = view.show(edit @app) })
-  for row, line in frame.text().lines() {
-    if line.cut_text(text) is (before, some(_)) { return @after(click(before.char_count(), row)) }
-  }
-
-  panic("no {text} in {frame.text()}")
 }
 
 test "a part and an entry can be chosen with the mouse, and rung back" {

@@ -2,9 +2,9 @@
 import ./eavesdropper { Walk, keys_of }
 import ./errands { Errand }
 import ./keypad
-import ./playing { Player }
 import ./saving
 import ./testing/console { down, escape }
+import ./testing/player { Player }
 import ./testing/saves { save_of, six_card_calls }
 
 fn returning_player() -> Player { Player.new(saving.decode(save_of(six_card_calls))) }

@@ -1,20 +1,16 @@
-// A Session runs the view with no terminal.
-import extra/tui { Frame }
+// Examples of what each key does, and what each screen shows.
 import ./errands { Errand }
-import ./game { Game }
 import ./testing/console {
   backspace, ctrl_h, down, escape, kitty_escape, page_down, row_with, shift_tab, tidy, up,
 }
+import ./testing/player { Player }
 import ./tour
 
-fn frame_after(keys: Str, size: (Int, Int) = (80, 24)) -> Frame {
-  var app = App.new(Game.new()), session = ui.Session.new(size)
-  session.send_keys(keys)
-  session.render((edit provider) => with ui.View = edit provider { _ = show(edit app) })
+// Returns the text on the screen after these keys are typed at a new game.
+fn screen_after(keys: Str, size: (Int, Int) = (80, 24)) -> Text {
+  var player = Player.new(size: size)
+  player.frame_after(keys).text()
 }
-
-// Returns the text on the screen after these keys are typed.
-fn screen_after(keys: Str, size: (Int, Int) = (80, 24)) -> Text { frame_after(keys, size).text() }
 
 test "the first screen lists the errands with their pars" {
   expect row_with(screen_after(""), "Return a pen") == "Return a pen 0 5"
@@ -123,7 +119,8 @@ test "a menu that hasn't been heard can't be found" {
 }
 
 test "the words that were found are marked" {
-  expect ui.highlighted_text(frame_after("\r13nWINE")).contains("wine")
+  var player = Player.new()
+  expect ui.highlighted_text(player.frame_after("\r13nWINE")).contains("wine")
 }
 
 test "the notebook opens on Pages, and Tab goes round the parts" {
@@ -137,7 +134,8 @@ test "the notebook opens on Pages, and Tab goes round the parts" {
     ("\t{kitty_escape}n", "Pages", "3 pages"),
   )
 
-  frame = frame_after("\r13n{keys}")
+  var player = Player.new()
+  frame = player.frame_after("\r13n{keys}")
   expect ui.highlighted_text(frame).lines()[0].trim() == title
   expect frame.text().contains("╭ {count} ─")
 }
@@ -212,7 +210,8 @@ test "the arrows choose an errand, and another errand's clerk is no help" {
 }
 
 test "after a success, the next errand is selected" {
-  expect ui.highlighted_text(frame_after("\r21332\r")).contains("Unblock your card")
+  var player = Player.new()
+  expect ui.highlighted_text(player.frame_after("\r21332\r")).contains("Unblock your card")
 }
 
 test "an option that isn't read out appears in the notebook only once it's been tried" {
@@ -239,33 +238,33 @@ fn unspaced(text: Str) -> Text { tidy(text).replace(" ", "") }
 test "all that's ever said fits on an 80 by 24 screen, beside the notes of a full notebook" {
   set_time_limit(120s)
   everything = tour.everything_heard()
-  var app = App.new(Game.new())
+  var player = Player.new()
   for _ in 0..2 {
     for heard, route in everything {
       place = heard.recording.place
-      app.errand = Errand.all.first_where(errand => errand.clerk == place) else :pen
-      app.ring()
-      for button in route { app.game.press(button) }
+      player.app.errand = Errand.all.first_where(errand => errand.clerk == place) else :pen
+      player.app.ring()
+      for button in route { player.app.game.press(button) }
 
-      var session = ui.Session.new((80, 24))
-      frame = session.render((edit provider) => with ui.View = edit provider { _ = show(edit app) })
-      screen = unspaced(frame.text())
+      screen = unspaced(player.frame_after("").text())
       var said: List<Text> = heard.asides + [heard.recording.speech, heard.step?.remark else ""]
       for prompt in heard.recording.prompts { said.push(prompt.label) }
-      if place.kind is :clerk { said += [app.errand.ending(), "You reached a human being"] }
+      if place.kind is :clerk {
+        said += [player.app.errand.ending(), "You reached a human being"]
+      }
+
       for text in said { expect screen.contains(unspaced(text)) }
     }
   }
 }
 
 test "no keys crash it, on a screen of any size" (choices: List<u8>, columns: u8, rows: u8) {
-  var app = App.new(Game.new()), session = ui.Session.new((columns % 100, rows % 30))
+  var player = Player.new(size: (columns % 100, rows % 30))
   for choice in choices.first_items(100) {
-    _ = session.render((edit provider) => with ui.View = edit provider { _ = show(edit app) })
-    events = session.active_events().filter(event => event is not :key(:char('q'), _))
-    session.send_event(events[choice % events.size])
+    _ = player.frame_after("")
+    events = player.session.active_events().filter(event => event is not :key(:char('q'), _))
+    player.session.send_event(events[choice % events.size])
   }
 
-  frame = session.render((edit provider) => with ui.View = edit provider { _ = show(edit app) })
-  expect frame.rows == rows % 30
+  expect player.frame_after("").rows == rows % 30
 }

@@ -1,31 +1,22 @@
 // Compares all that the notebook draws, word for word, with what an eavesdropper heard.
 import ../eavesdropper { Entry, Fork, Played, Walks, play, play_calls, play_everything }
 import ../testing/console { down, page_down, page_up, tidy }
+import ../testing/player { Player }
 import ../tour
 
-// The notebook, open on a screen that's 80 columns wide.
-data Desk { game: Game, session: ui.Session, reading: Reading = Reading {} }
-
-// By default, the screen is so tall that nothing scrolls.
-fn open(played: Played, rows: Int = 80) -> Desk {
-  Desk { game: played.game, session: ui.Session.new((80, rows)) }
+// Opens the notebook at its first page. By default, the screen is so tall that nothing scrolls.
+fn open(played: Played, rows: Int = 80) -> Player {
+  var player = Player.new(played.game, (80, rows))
+  player.app.open_notebook()
+  player
 }
 
 // What's in the two panels, without their borders or blank rows.
-data Shown { index: List<Text> = [], title: Text = "", page: List<Text> = [] }
+data Panels { index: List<Text> = [], title: Text = "", page: List<Text> = [] }
 
-fn Desk.screen_after(edit self, keys: Str) -> Text {
-  @session.send_keys(keys)
-  frame = @session.render((edit provider) => with ui.View = edit provider {
-    _ = show(@game, edit @reading)
-  })
-
-  frame.text()
-}
-
-fn Desk.after(edit self, keys: Str) -> Shown {
-  var shown = Shown {}
-  for row in @screen_after(keys).replace("┃", " ").replace("▌", " ").lines() {
+fn Player.panels_after(edit self, keys: Str) -> Panels {
+  var shown = Panels {}
+  for row in @frame_after(keys).text().replace("┃", " ").replace("▌", " ").lines() {
     if row.cut_text("╮╭") is (_, some(top)) { shown.title = tidy(top.cut_text("─").0) }
     if row.cut_text("││") is (left, some(right)) {
       if not tidy(left).is_empty() { shown.index.push(tidy(left)) }
@@ -82,10 +73,10 @@ fn expected_page(played: Played, place: Place) -> Text {
 fn titles(places: [Place]) -> List<Text> { places.map(place => "{place.title}") }
 
 fn check_pages(played: Played) {
-  var desk = open(played)
-  expect desk.after("").index == titles(played.places())
+  var player = open(played)
+  expect player.panels_after("").index == titles(played.places())
   for at, place in played.places() {
-    shown = desk.after(if at == 0 { "" } else { down })
+    shown = player.panels_after(if at == 0 { "" } else { down })
     expect shown.title == "{place.department.title}: {place.title}"
     expect shown.page.join(" ") == expected_page(played, place)
   }
@@ -102,21 +93,22 @@ test "every row of a full notebook can be scrolled to on an 80 by 24 screen" {
   var tall = open(played), short = open(played, 24)
   for at in 0..Place.all.size {
     turn: Str = if at == 0 { "" } else { down }
-    var seen = short.after(turn).page
-    for _ in 0..8 { seen += short.after(page_down).page }
-    expect Set.of(seen) == Set.of(tall.after(turn).page)
+    var seen = short.panels_after(turn).page
+    for _ in 0..8 { seen += short.panels_after(page_down).page }
+    expect Set.of(seen) == Set.of(tall.panels_after(turn).page)
   }
 }
 
-// Four rows leave one for the page.
+// Five rows leave one for the page.
 test "Page Down passes every row of the main menu, and so does Page Up, at any height" {
   played = play_everything()
-  whole = Set.of(open(played).after("").page)
-  for rows in 4..=30 {
-    var desk = open(played, rows)
+  var tall = open(played)
+  whole = Set.of(tall.panels_after("").page)
+  for rows in 5..=31 {
+    var player = open(played, rows)
     for key in [page_down, page_up] {
-      var seen = Set.of(desk.after("").page)
-      for _ in 0..80 { seen.extend(desk.after(key).page) }
+      var seen = Set.of(player.panels_after("").page)
+      for _ in 0..80 { seen.extend(player.panels_after(key).page) }
       expect (rows, whole.difference(seen).keys()) == (rows, [])
     }
   }
@@ -169,9 +161,9 @@ fn without_annotations(page: Str) -> Text {
 }
 
 fn check_found_as_drawn(played: Played) {
-  var desk = open(played)
+  var player = open(played)
   for at, place in played.places() {
-    shown = desk.after(if at == 0 { "" } else { down })
+    shown = player.panels_after(if at == 0 { "" } else { down })
     found = played.game.notebook.search("{shown.title} {without_annotations(shown.page.join(" "))}")
     expect (place, found.any(page => page.recording.place == place)) == (place, true)
   }
@@ -204,19 +196,19 @@ test "typing a search lists just the pages with all of its words" (
     typed.add(" {if term.is_shouted { word.upper_ascii() } else { word }}")
   }
 
-  var desk = open(played)
-  expect desk.after(typed).index == titles(with_all(searchable(played), words))
+  var player = open(played)
+  expect player.panels_after(typed).index == titles(with_all(searchable(played), words))
 }
 
 test "a search shows its first match, whatever page was open" {
-  var desk = open(play_everything())
-  _ = desk.after(down.repeat(3))
-  expect desk.after("huff").title == "Customer Delight: Your feelings"
+  var player = open(play_everything())
+  _ = player.panels_after(down.repeat(3))
+  expect player.panels_after("huff").title == "Customer Delight: Your feelings"
 }
 
 // Types the keys, and returns the selected entry on one line.
-fn Desk.read_entry(edit self, keys: Str) -> Text {
-  shown = @after(keys)
+fn Player.read_entry(edit self, keys: Str) -> Text {
+  shown = @panels_after(keys)
   "{shown.title} | {shown.page.join(" ")}"
 }
 
@@ -225,10 +217,10 @@ fn route_text(route: [Button]) -> Text {
 }
 
 fn check_loose_ends(played: Played) {
-  var desk = open(played, 24)
+  var player = open(played, 24)
   for at, (menu, prompt, route) in played.untried() {
     heading = "{menu.department.title}: {menu.title}"
-    expect desk.read_entry(if at == 0 { "\t" } else { down })
+    expect player.read_entry(if at == 0 { "\t" } else { down })
       == "{heading} | {prompt.button.symbol} {prompt.label} {route_text(route)}"
   }
 }
@@ -247,8 +239,8 @@ test "the loose ends of every menu can be read in full at 80 by 24" {
 }
 
 test "a notebook with no loose ends says so, whatever the search" {
-  var desk = open(play_everything())
-  expect desk.screen_after("\t" + each("", "zzz")).contains("You've pressed every option")
+  var player = open(play_everything())
+  expect player.frame_after("\t" + each("", "zzz")).text().contains("You've pressed every option")
 }
 
 fn expected_oddity(fork: Fork) -> Text {
@@ -271,10 +263,10 @@ fn check_oddities(played: Played) {
     expect tall.read_entry(turn).replace(" ", "") == expected_oddity(fork).replace(" ", "")
 
     // Each entry starts at its top, and Page Down passes all of it.
-    whole = tall.after("").page
-    var seen = short.after(turn).page
+    whole = tall.panels_after("").page
+    var seen = short.panels_after(turn).page
     expect seen[0] == whole[0]
-    for _ in 0..whole.size / rows_per_scroll { seen += short.after(page_down).page }
+    for _ in 0..whole.size / rows_per_scroll { seen += short.panels_after(page_down).page }
     expect Set.of(seen) == Set.of(whole)
   }
 }
