@@ -6,8 +6,8 @@ import ./errands { Errand }
 import ./hints
 import ./keypad { Button }
 import ./places { Department, Place }
-import ./tour
 import ./switchboard
+import ./testing/tour
 
 // Takes each option that's read out with these words.
 fn choosing(take call: Call, choices: [Str]) -> Call {

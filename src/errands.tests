@@ -1,5 +1,5 @@
 import ./switchboard { dial }
-import ./tour { solution }
+import ./testing/tour { solution }
 
 test "each errand's solution reaches its clerk in par" {
   errand = each(Errand.all)

@@ -1,6 +1,6 @@
-import ./eavesdropper { play_calls }
 import ./notebook { Page }
 import ./places { Place }
+import ./testing/eavesdropper { play_calls }
 
 fn game_after(calls: [Str]) -> Game { play_calls(calls).game }
 

@@ -1,4 +1,4 @@
-import ./eavesdropper { Walks, play, play_calls, play_everything }
+import ./testing/eavesdropper { Walks, play, play_calls, play_everything }
 
 fn keys_after(calls: [Str], query: Str = "") -> List<Text> {
   list(play_calls(calls).game.notebook)

@@ -4,7 +4,7 @@ import server/scenarios { main_host, read_file, run_command, start_command, writ
 import ./errands { Errand }
 import ./testing/machine { notebook_file, on_machine, press, quit, screen, start_game }
 import ./testing/saves { about, pen, save_of, six_card_calls }
-import ./tour
+import ./testing/tour
 
 test "it gives its usage, and refuses an operand, with no terminal or HOME" with scenarios {
   on_machine([], () => {

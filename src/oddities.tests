@@ -1,7 +1,7 @@
-import ./eavesdropper { Fork, Played, Walks, play, play_calls, play_everything }
 import ./loose_ends
 import ./places { Place }
 import ./saving
+import ./testing/eavesdropper { Fork, Played, Walks, play, play_calls, play_everything }
 
 fn forks_in(played: Played) -> List<Fork> {
   list(played.game.notebook, played.game.casebook).map(oddity => Fork {

@@ -1,19 +1,19 @@
 // Plays generated games through the real keys, and compares the call screen and the scores with an
 // eavesdropper's transcript after each key.
-import ./eavesdropper { Played, Walks, keys_of }
 import ./errands { Errand }
 import ./keypad
 import ./places { Place }
 import ./switchboard { Prompt }
 import ./testing/console { down, escape, tidy, up }
+import ./testing/eavesdropper { Played, Walks, keys_of }
 import ./testing/player { Player }
-import ./tour
+import ./testing/tour
 
 fn par(errand: Errand) -> Size { tour.solution(errand).size }
 
 fn option_row(played: Played, place: Place, prompt: Prompt) -> Text {
-  presses = played.presses_at(place).filter(entry => entry.heard.step?.button == prompt.button)
-  arrow: Text = match Set.of(presses.map(entry => entry.place())).keys() {
+  presses = played.presses_at(place).filter(reply => reply.heard.step?.button == prompt.button)
+  arrow: Text = match Set.of(presses.map(reply => reply.place())).keys() {
     [] => ""
     [only] => "→ {only.title}"
     several => "→ {several.size} different places"
@@ -22,19 +22,19 @@ fn option_row(played: Played, place: Place, prompt: Prompt) -> Text {
   "{prompt.button.symbol} {prompt.label} {arrow}"
 }
 
-// The screen just after the transcript's last entry, apart from the help at the bottom.
+// The screen just after the transcript's last reply, apart from the help at the bottom.
 fn expected_call(played: Played, errand: Errand, number: Size) -> Text {
-  entry = played.transcript.last() else panic("nobody has rung")
-  place = entry.place()
-  keys = entry.dialled.size
+  reply = played.transcript.last() else panic("nobody has rung")
+  place = reply.place()
+  keys = reply.dialled.size
   var parts: List<Text> = [
     "{errand.title} call {number}",
     "╭ {place.department.title}: {place.title} ╮",
-    entry.heard.step?.remark else "",
-    entry.heard.recording.speech,
+    reply.heard.step?.remark else "",
+    reply.heard.recording.speech,
   ]
-  parts += entry.heard.asides
-  parts += entry.heard.recording.prompts.map(prompt => option_row(played, place, prompt))
+  parts += reply.heard.asides
+  parts += reply.heard.recording.prompts.map(prompt => option_row(played, place, prompt))
   if place == errand.clerk {
     parts += [errand.ending(), "You reached a human being in {keys} keys."]
     parts.push(
@@ -54,17 +54,17 @@ fn expected_call(played: Played, errand: Errand, number: Size) -> Text {
     parts.push("The line is dead. Press r to redial.")
   }
 
-  parts.push("╰╯ Dialled {keypad.spell(entry.dialled)}")
+  parts.push("╰╯ Dialled {keypad.spell(reply.dialled)}")
   parts.push("{keys} {if keys == 1 { "key" } else { "keys" }}, par {par(errand)}")
   tidy(parts.join(" "))
 }
 
 fn expected_help(played: Played, errand: Errand) -> Text {
-  entry = played.transcript.last() else panic("nobody has rung")
+  reply = played.transcript.last() else panic("nobody has rung")
   always = "r redial escape hang up n notebook h hint q quit"
-  if entry.place() == errand.clerk { return "enter carry on {always}" }
-  if entry.place().kind is not :menu { return "u undo {always}" }
-  if entry.dialled.is_empty() { "0 to 9 dial {always}" } else { "0 to 9 dial u undo {always}" }
+  if reply.place() == errand.clerk { return "enter carry on {always}" }
+  if reply.place().kind is not :menu { return "u undo {always}" }
+  if reply.dialled.is_empty() { "0 to 9 dial {always}" } else { "0 to 9 dial u undo {always}" }
 }
 
 // `scores` has one for each call about the errand, which is none if the call didn't succeed.

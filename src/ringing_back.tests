@@ -1,9 +1,9 @@
 // Presses Enter in the notebook, through the real keys.
-import ./eavesdropper { Walks, play }
 import ./keypad
 import ./parts { Part }
 import ./saving
 import ./testing/console { down, escape, up }
+import ./testing/eavesdropper { Walks, play }
 import ./testing/player { Player }
 
 // `start` leaves the player on a call or among the errands. From there, they pick an entry by

@@ -1,11 +1,11 @@
 import codec
 import sha256
-import ./eavesdropper { Walks, play, play_calls }
 import ./keypad { Button }
 import ./places { Place }
 import ./switchboard { Heard, Line, Recording }
+import ./testing/eavesdropper { Walks, play, play_calls }
 import ./testing/saves { about, pen, save_of }
-import ./tour
+import ./testing/tour
 
 test "a game reads back with the same calls, scores and notebook" (
   calls: List<(Errand, List<Button>)>,

@@ -1,9 +1,9 @@
 // Takes keys back with `u`, through the real keys.
-import ./eavesdropper { Walk, keys_of }
 import ./errands { Errand }
 import ./keypad
 import ./saving
 import ./testing/console { down, escape }
+import ./testing/eavesdropper { Walk, keys_of }
 import ./testing/player { Player }
 import ./testing/saves { save_of, six_card_calls }
 

@@ -4,7 +4,7 @@ import ./testing/console {
   backspace, ctrl_h, down, escape, kitty_escape, page_down, row_with, shift_tab, tidy, up,
 }
 import ./testing/player { Player }
-import ./tour
+import ./testing/tour
 
 // Returns the text on the screen after these keys are typed at a new game.
 fn screen_after(keys: Str, size: (Int, Int) = (80, 24)) -> Text {

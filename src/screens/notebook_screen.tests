@@ -1,8 +1,8 @@
 // Compares all that the notebook draws, word for word, with what an eavesdropper heard.
-import ../eavesdropper { Entry, Fork, Played, Walks, play, play_calls, play_everything }
 import ../testing/console { down, page_down, page_up, tidy }
+import ../testing/eavesdropper { Fork, Played, Reply, Walks, play, play_calls, play_everything }
 import ../testing/player { Player }
-import ../tour
+import ../testing/tour
 
 // Opens the notebook at its first page. By default, the screen is so tall that nothing scrolls.
 fn open(played: Played, rows: Int = 80) -> Player {
@@ -27,25 +27,25 @@ fn Player.panels_after(edit self, keys: Str) -> Panels {
   shown
 }
 
-fn dial_note(entries: [Entry]) -> Text {
-  route = entries.min_by(entry => entry.dialled.size)?.dialled else panic("it wasn't heard")
+fn dial_note(replies: [Reply]) -> Text {
+  route = replies.min_by(reply => reply.dialled.size)?.dialled else panic("it wasn't heard")
   if route.is_empty() { "" } else { "[dial {keypad.spell(route)}]" }
 }
 
-fn remark(entry: Entry) -> Text { entry.heard.step?.remark else "" }
+fn remark(reply: Reply) -> Text { reply.heard.step?.remark else "" }
 
 fn expected_page(played: Played, place: Place) -> Text {
   arrivals = played.arrivals_at(place)
   recording = arrivals[0].heard.recording
   var parts: List<Text> = [recording.speech, dial_note(arrivals)]
-  for aside in Set.of(arrivals.flat_map(entry => entry.heard.asides)) {
-    heard_it = arrivals.filter(entry => entry.heard.asides.has(aside))
+  for aside in Set.of(arrivals.flat_map(reply => reply.heard.asides)) {
+    heard_it = arrivals.filter(reply => reply.heard.asides.has(aside))
     parts.push("It added: {aside} {dial_note(heard_it)}")
   }
 
   var duds = List<Text>()
   for button in Button.all {
-    presses = played.presses_at(place).filter(entry => entry.heard.step?.button == button)
+    presses = played.presses_at(place).filter(reply => reply.heard.step?.button == button)
     if recording.prompts.first_where(prompt => prompt.button == button) is some(prompt) {
       parts.push("{button.symbol} {prompt.label}")
       if presses.is_empty() { parts.push("(not tried)") }
@@ -58,7 +58,7 @@ fn expected_page(played: Played, place: Place) -> Text {
       parts.push("{button.symbol} (not read out)")
     }
 
-    for (to, said), alike in presses.group_by(entry => (entry.place(), remark(entry))) {
+    for (to, said), alike in presses.group_by(reply => (reply.place(), remark(reply))) {
       parts.push("→ {to.title} {dial_note(alike)} {said}")
     }
   }
@@ -118,14 +118,14 @@ test "Page Down passes every row of the main menu, and so does Page Up, at any h
 fn searchable(played: Played) -> Map<Place, Text> {
   Map.of(played.places(), place => {
     var parts = Set.of<Text>([place.title, "{place.department.title}:"])
-    for entry in played.arrivals_at(place) {
-      parts.add(entry.heard.recording.speech)
-      parts.extend(entry.heard.asides + entry.heard.recording.prompts.map(prompt => prompt.label))
-      parts.extend(entry.heard.recording.prompts.map(prompt => "{prompt.button.symbol}"))
+    for reply in played.arrivals_at(place) {
+      parts.add(reply.heard.recording.speech)
+      parts.extend(reply.heard.asides + reply.heard.recording.prompts.map(prompt => prompt.label))
+      parts.extend(reply.heard.recording.prompts.map(prompt => "{prompt.button.symbol}"))
     }
 
-    for entry in played.presses_at(place) {
-      parts.extend([keypad.spell(entry.dialled.last_items(1)), remark(entry), entry.place().title])
+    for reply in played.presses_at(place) {
+      parts.extend([keypad.spell(reply.dialled.last_items(1)), remark(reply), reply.place().title])
     }
 
     (place, parts.keys().join(" ").lower_ascii())

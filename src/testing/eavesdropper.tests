@@ -1,10 +1,10 @@
 // A slow, plain model for the screens' tests: somebody who listens in on every call, and keeps a
 // transcript. It uses nothing from the notebook.
-import ./errands { Errand }
-import ./game { Game }
-import ./keypad { Button }
-import ./places { Place }
-import ./switchboard { Heard, Prompt, dial }
+import ../errands { Errand }
+import ../game { Game }
+import ../keypad { Button }
+import ../places { Place }
+import ../switchboard { Heard, Prompt, dial }
 import ./tour
 
 // A call that begins as the errand's solution does, so that generated calls get deep into the bank.
@@ -22,14 +22,15 @@ pub fn keys_of(walk: Walk) -> Text {
   keys
 }
 
-pub data Entry { dialled: List<Button>, heard: Heard }
+// What the bank said, and the keys that stood at the time.
+pub data Reply { dialled: List<Button>, heard: Heard }
 
-pub data Played { game: Game = Game.new(), errand: Errand = :pen, transcript: List<Entry> = [] }
+pub data Played { game: Game = Game.new(), errand: Errand = :pen, transcript: List<Reply> = [] }
 
 pub fn Played.ring(edit self, errand: Errand) {
   @game.ring(errand)
   @errand = errand
-  @transcript.push(Entry { dialled: [], heard: switchboard.greeting() })
+  @transcript.push(Reply { dialled: [], heard: switchboard.greeting() })
 }
 
 pub fn Played.press(edit self, button: Button) {
@@ -37,7 +38,7 @@ pub fn Played.press(edit self, button: Button) {
   before = @transcript[@transcript.size - 1].dialled
   line = dial(before)
   if line.place.kind is :menu {
-    @transcript.push(Entry { dialled: before + [button], heard: line.reply_to(button) })
+    @transcript.push(Reply { dialled: before + [button], heard: line.reply_to(button) })
   }
 }
 
@@ -46,7 +47,7 @@ pub fn Played.undo(edit self) {
   @game.undo()
   now = @transcript[@transcript.size - 1]
   if now.dialled.is_empty() or now.place() == @errand.clerk { return }
-  earlier = @transcript.last_where(entry => entry.dialled.size == now.dialled.size - 1)
+  earlier = @transcript.last_where(reply => reply.dialled.size == now.dialled.size - 1)
   @transcript.push(earlier else panic("the call had no start"))
 }
 
@@ -93,28 +94,28 @@ pub fn play_everything() -> Played {
   played
 }
 
-pub fn Entry.place(self) -> Place { @heard.recording.place }
+pub fn Reply.place(self) -> Place { @heard.recording.place }
 
-pub fn Played.arrivals_at(self, place: Place) -> List<Entry> {
-  @transcript.filter(entry => entry.place() == place)
+pub fn Played.arrivals_at(self, place: Place) -> List<Reply> {
+  @transcript.filter(reply => reply.place() == place)
 }
 
-pub fn Played.presses_at(self, place: Place) -> List<Entry> {
-  @transcript.filter(entry => entry.heard.step?.from == place)
+pub fn Played.presses_at(self, place: Place) -> List<Reply> {
+  @transcript.filter(reply => reply.heard.step?.from == place)
 }
 
 // The places that have been heard, by department and then as they were found.
 pub fn Played.places(self) -> List<Place> {
-  Set.of(@transcript.map(entry => entry.place())).keys().sorted_by(place => Int(place.department))
+  Set.of(@transcript.map(reply => reply.place())).keys().sorted_by(place => Int(place.department))
 }
 
-// The earliest of the entries with the fewest keys.
-fn shortest_route(entries: [Entry]) -> List<Button> {
-  entries.sorted_by(entry => entry.dialled.size)[0].dialled
+// The earliest of the replies with the fewest keys.
+fn shortest_route(replies: [Reply]) -> List<Button> {
+  replies.sorted_by(reply => reply.dialled.size)[0].dialled
 }
 
-fn Played.presses_of(self, place: Place, symbol: Char) -> List<Entry> {
-  @presses_at(place).filter(entry => entry.heard.step?.button.symbol == symbol)
+fn Played.presses_of(self, place: Place, symbol: Char) -> List<Reply> {
+  @presses_at(place).filter(reply => reply.heard.step?.button.symbol == symbol)
 }
 
 const key_order = "1234567890*"
@@ -124,7 +125,7 @@ pub fn Played.untried(self) -> List<(Place, Prompt, List<Button>)> {
   var untried = List<(Place, Prompt, List<Button>)>()
   for place in @places() {
     arrivals = @arrivals_at(place)
-    read_out = Set.of(arrivals.flat_map(entry => entry.heard.recording.prompts))
+    read_out = Set.of(arrivals.flat_map(reply => reply.heard.recording.prompts))
     for symbol in key_order.chars {
       for prompt in read_out {
         if prompt.button.symbol == symbol and @presses_of(place, symbol).is_empty() {
@@ -159,8 +160,8 @@ fn story_before(dialled: [Button]) -> List<Text> {
   story.keys()
 }
 
-fn is_before_all(thing: Text, presses: [Entry]) -> Bool {
-  presses.all(entry => story_before(entry.dialled).has(thing))
+fn is_before_all(thing: Text, presses: [Reply]) -> Bool {
+  presses.all(reply => story_before(reply.dialled).has(thing))
 }
 
 pub fn Played.forks(self) -> List<Fork> {
@@ -169,7 +170,7 @@ pub fn Played.forks(self) -> List<Fork> {
     prompts = @arrivals_at(menu)[0].heard.recording.prompts
     for symbol in key_order.chars {
       presses = @presses_of(menu, symbol)
-      by_place = presses.group_by(entry => entry.place())
+      by_place = presses.group_by(reply => reply.place())
       if by_place.size < 2 { continue }
 
       for to, alike in by_place {

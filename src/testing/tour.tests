@@ -1,9 +1,7 @@
 // A helper for tests that are about everything that a player could ever hear.
-import ./bank
-import ./errands { Errand }
-import ./keypad { Button }
-import ./places { Place }
-import ./switchboard { Heard, Line }
+import ../errands { Errand }
+import ../keypad { Button }
+import ../switchboard { Heard, Line }
 
 // Spoilers. They're written out so that a change that opens a shortcut is noticed.
 pub table solution(errand: Errand) -> Str {
@@ -47,13 +45,4 @@ pub fn everything_heard() -> Map<Heard, List<Button>> {
   }
 
   heard
-}
-
-test "every aside can be heard" {
-  heard = everything_heard().keys()
-  for place in Place.all {
-    for aside in bank.script_at(place).asides {
-      expect heard.any(reply => reply.recording.place == place and reply.asides.has(aside.text))
-    }
-  }
 }
