@@ -3,21 +3,27 @@ import sha256
 import ./keypad { Button }
 import ./places { Place }
 import ./switchboard { Heard, Line, Recording }
-import ./testing/eavesdropper { Walks, play, play_calls }
+import ./testing/eavesdropper { Played, Walks, play, play_calls }
 import ./testing/saves { about, pen, save_of }
 import ./testing/tour
 
+// Generated buttons hardly ever reach the right clerk, so the errands in `done` are solved as well.
 test "a game reads back with the same calls, scores and notebook" (
   calls: List<(Errand, List<Button>)>,
+  done: List<Errand>,
 ) {
-  var game = Game.new()
-  for (errand, buttons) in calls {
-    game.ring(errand)
-    for button in buttons { game.press(button) }
+  var played = Played {}
+  for (errand, buttons) in calls { played.make_call(errand, buttons) }
+  for errand in done {
+    played.ring(errand)
+    played.type_keys(tour.solution(errand))
   }
 
+  game = played.game
   loaded = decode(encode(game))
   expect loaded.calls == game.calls and loaded.notebook.pages() == game.notebook.pages()
+  for errand in Errand.all { expect loaded.best(errand) == game.best(errand) }
+  for errand in done { expect loaded.best(errand) == tour.solution(errand).size }
 }
 
 test "a game with undos reads back with the same calls, and its notes in the same order" (
