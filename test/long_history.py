@@ -24,7 +24,7 @@ calls = [{"errand": "pen", "dialled": wander()} for _ in range(CALLS)]
 calls.append({"errand": "pen", "dialled": "132332"})
 calls.append({"errand": "pen", "dialled": "*" * 100_000})
 calls.append({"errand": "pen", "dialled": "*" * 100_000 + "2u" * 50_000 + "u" * 100_000})
-os.makedirs(os.path.dirname(FILE))
+os.makedirs(os.path.dirname(FILE), mode=0o700)
 with open(FILE, "w") as file:
     json.dump({"edition": 1, "calls": calls}, file)
 
@@ -49,10 +49,11 @@ def press(keys, expected, limit=1):
     taken = time.monotonic() - started
     print(f"{keys} took {taken:.3f} s")
     assert taken < limit
+    return output
 
 
 try:
-    press(b"", b"Things", limit=30)
+    assert b"other users" not in press(b"", b"Things", limit=30)
     press(b"\r", b"eventually")
     press(b"2", b"specially")
     press(b"u", b"eventually")
