@@ -1,5 +1,7 @@
 // The options that have been read out and never pressed. They're worked out from the notebook
 // alone.
+part proofs/loose_ends
+
 import ./keypad { Button }
 import ./notebook { Notebook, Page }
 import ./places { Place }

@@ -1,4 +1,6 @@
 // The keys that have led from one menu to different places, with the evidence for each place.
+part proofs/oddities
+
 import ./casebook { Casebook, Event, Move }
 import ./keypad { Button }
 import ./notebook { Notebook, Page }
