@@ -9,50 +9,50 @@ import ./notebook { Notebook, Page }
 pub data Oddity { move: Move, label: Text?, route: List<Button>, evidence: List<Event> }
 
 // It's about this page, and has nothing but what the page and the casebook say.
-pub spec fn is_drawn_from(page: Page, history: Casebook, oddity: Oddity) -> Bool {
+pub spec fn is_drawn_from(page: Page, casebook: Casebook, oddity: Oddity) -> Bool {
   move = oddity.move
   move.from == page.recording.place
-    and history.cases.has(move)
-    and history.is_odd(move)
+    and casebook.cases.has(move)
+    and casebook.is_odd(move)
     and oddity.label == page.prompt_for(move.button)?.label
-    and oddity.route == history.cases[move].route
-    and oddity.evidence == history.evidence(move)
+    and oddity.route == casebook.cases[move].route
+    and oddity.evidence == casebook.evidence(move)
 }
 
-fn on_page(page: Page, history: Casebook) -> List<Oddity> {
-  claim every oddity in result { is_drawn_from(page, history, oddity) }
-  claim every move, _ in history.cases {
-    if move.from == page.recording.place and history.is_odd(move) {
+fn on_page(page: Page, casebook: Casebook) -> List<Oddity> {
+  claim every oddity in result { is_drawn_from(page, casebook, oddity) }
+  claim every move, _ in casebook.cases {
+    if move.from == page.recording.place and casebook.is_odd(move) {
       any oddity in result { oddity.move == move }
     }
   }
 
-  history.cases.keys()
-    .filter(move => move.from == page.recording.place and history.is_odd(move))
+  casebook.cases.keys()
+    .filter(move => move.from == page.recording.place and casebook.is_odd(move))
     .sorted_by(move => Int(move.button))
     .map(move => Oddity {
       move,
       label: page.prompt_for(move.button)?.label,
-      route: history.cases[move].route,
-      evidence: history.evidence(move),
+      route: casebook.cases[move].route,
+      evidence: casebook.evidence(move),
     })
 }
 
 // Returns them by page, by button, and then by which place was first reached that way.
-pub fn list(book: Notebook, history: Casebook) -> List<Oddity> {
+pub fn list(book: Notebook, casebook: Casebook) -> List<Oddity> {
   claim every oddity in result {
-    any page in book.pages() { is_drawn_from(page, history, oddity) }
+    any page in book.pages() { is_drawn_from(page, casebook, oddity) }
   }
 
   claim every page in book.pages() {
-    every move, _ in history.cases {
-      if move.from == page.recording.place and history.is_odd(move) {
+    every move, _ in casebook.cases {
+      if move.from == page.recording.place and casebook.is_odd(move) {
         any oddity in result { oddity.move == move }
       }
     }
   }
 
-  book.pages().flat_map(page => on_page(page, history))
+  book.pages().flat_map(page => on_page(page, casebook))
 }
 
 pub fn Oddity.matches(self, query: Str) -> Bool {

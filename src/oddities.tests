@@ -93,10 +93,10 @@ test "a search covers the heading, key, label and place, but not the route or th
 // No hidden option in this bank leads to two places, so the casebook is told that one has.
 test "a key that wasn't read out has no label" {
   game = play_calls(["9"]).game
-  var history = copy game.casebook
-  history.start_call(:main)
-  history.record(Move { from: :main, button: :nine, to: :fax }, [:nine])
-  expect list(game.notebook, history).map(oddity => (oddity.move.to, oddity.label))
+  var casebook = copy game.casebook
+  casebook.start_call(:main)
+  casebook.record(Move { from: :main, button: :nine, to: :fax }, [:nine])
+  expect list(game.notebook, casebook).map(oddity => (oddity.move.to, oddity.label))
     == [(:legacy, none), (:fax, none)]
 }
 

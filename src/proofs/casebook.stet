@@ -9,11 +9,11 @@ pub spec fn has_happened(buttons: [Button], event: Event) -> Bool {
   event == :pressed(destination(earlier).place, last) or has_happened(earlier, event)
 }
 
-spec fn keeps_up(history: Casebook, buttons: [Button]) -> Bool {
-  (every _, first in history.this_call { first <= buttons.size })
+spec fn keeps_up(casebook: Casebook, buttons: [Button]) -> Bool {
+  (every _, first in casebook.this_call { first <= buttons.size })
     and every count in 0..=buttons.size {
       every event: Event {
-        history.had_happened(event, count) == has_happened(buttons[..count], event)
+        casebook.had_happened(event, count) == has_happened(buttons[..count], event)
       }
     }
 }
@@ -27,16 +27,16 @@ pub spec fn always_came_before(calls: [Frozen<Call>], move: Move, event: Event) 
   }
 }
 
-spec fn sums_up(history: Casebook, calls: [Frozen<Call>]) -> Bool {
-  (every move, known in history.cases { was_made_by(calls, move, known.route) })
+spec fn sums_up(casebook: Casebook, calls: [Frozen<Call>]) -> Bool {
+  (every move, known in casebook.cases { was_made_by(calls, move, known.route) })
     and (every move: Move {
       every route: [Button] {
         if was_made_by(calls, move, route) {
-          history.cases.get(move) is some(known) and known.route.size <= route.size
+          casebook.cases.get(move) is some(known) and known.route.size <= route.size
         }
       }
     })
-    and every move, known in history.cases {
+    and every move, known in casebook.cases {
       every event: Event {
         known.always_before.has(event) == always_came_before(calls, move, event)
       }
@@ -73,7 +73,7 @@ proof fn one_more_move(
     was_dialled(after, route) == (was_dialled(before, route) or route == dialled)
   }
 
-  require has_led(dialled, dialled.size - 1, made.from, made.button, made.to)
+  require ends_with_move(dialled, made)
 
   claim every move: Move {
     every route: [Button] {

@@ -33,19 +33,18 @@ proof fn one_more_route(before: [Frozen<Call>], after: [Frozen<Call>], keystroke
   }
 }
 
-// At this point of a call, the button was pressed in one place, and led to the other.
-pub spec fn has_led(buttons: [Button], at: Int, from: Place, button: Button, to: Place) -> Bool {
-  0 <= at < buttons.size
-    and buttons[at] == button
-    and destination(buttons[..at]).place == from
-    and destination(buttons[..at + 1]).place == to
+// The route's last button was pressed at the move's menu, and led to its place.
+spec fn ends_with_move(route: [Button], move: Move) -> Bool {
+  route.last() == move.button
+    and destination(route[..route.size - 1]).place == move.from
+    and destination(route).place == move.to
 }
 
 // The player has dialled this route, and its last button made this move.
 pub spec fn was_made_by(calls: [Frozen<Call>], move: Move, route: [Button]) -> Bool {
   opaque
 
-  was_dialled(calls, route) and has_led(route, route.size - 1, move.from, move.button, move.to)
+  was_dialled(calls, route) and ends_with_move(route, move)
 }
 
 pub spec fn was_made(game: Game, move: Move) -> Bool {

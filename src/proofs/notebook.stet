@@ -42,12 +42,11 @@ pub proof fn pages_are_the_notes(game: Game, finding: Finding, route: [Button]) 
 // The arrow beside an option stands for just the places that the player has reached by it.
 pub proof fn arrows_are_earned(game: Game, from: Place, button: Button, to: Place) {
   spec move = Move { from, button, to }
-  spec was_made = any route: [Button] { was_made_by(game.calls, move, route) }
-  claim game.notebook.destinations(from, button).has(to) == was_made
+  claim game.notebook.destinations(from, button).has(to) == was_made(game, move)
 
   prove every step: Step {
     if step.from == from and step.button == button and game.notebook.notes.has(:outcome(step, to)) {
-      was_made
+      was_made(game, move)
     }
   } by {
     route = game.notebook.notes[:outcome(step, to)]
