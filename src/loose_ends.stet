@@ -3,7 +3,7 @@
 part proofs/loose_ends
 
 import ./keypad { Button }
-import ./notebook { Notebook, Page }
+import ./notebook { Notebook, Page, has_every_word }
 import ./places { Place }
 import ./switchboard { Prompt }
 
@@ -37,6 +37,11 @@ pub fn list(book: Notebook) -> List<LooseEnd> {
   book.pages().flat_map(page => on_page(book, page))
 }
 
-pub fn LooseEnd.matches(self, query: Str) -> Bool {
-  notebook.has_every_word("{@menu.heading()} {@prompt.button.symbol} {@prompt.label}", query)
+fn LooseEnd.searchable_text(self) -> Text {
+  "{@menu.heading()} {@prompt.button.symbol} {@prompt.label}"
+}
+
+// Returns the loose ends that have every word of the query.
+pub fn search(book: Notebook, query: Str) -> List<LooseEnd> {
+  list(book).filter(end => has_every_word(end.searchable_text(), query))
 }

@@ -1,8 +1,7 @@
 import ./testing/eavesdropper { Walks, play, play_calls, play_everything }
 
 fn keys_after(calls: [Str], query: Str = "") -> List<Text> {
-  list(play_calls(calls).game.notebook)
-    .filter(end => end.matches(query))
+  search(play_calls(calls).game.notebook, query)
     .map(end => "{end.menu.title} {end.prompt.button.symbol}")
 }
 

@@ -3,7 +3,7 @@ part proofs/oddities
 
 import ./casebook { Casebook, Event, Move }
 import ./keypad { Button }
-import ./notebook { Notebook, Page }
+import ./notebook { Notebook, Page, has_every_word }
 
 // There's no label if the option wasn't read out.
 pub data Oddity { move: Move, label: Text?, route: List<Button>, evidence: List<Event> }
@@ -55,7 +55,11 @@ pub fn list(book: Notebook, casebook: Casebook) -> List<Oddity> {
   book.pages().flat_map(page => on_page(page, casebook))
 }
 
-pub fn Oddity.matches(self, query: Str) -> Bool {
-  text = "{@move.from.heading()} {@move.button.symbol} {@label else ""} {@move.to.title}"
-  notebook.has_every_word(text, query)
+fn Oddity.searchable_text(self) -> Text {
+  "{@move.from.heading()} {@move.button.symbol} {@label else ""} {@move.to.title}"
+}
+
+// Returns the oddities that have every word of the query.
+pub fn search(book: Notebook, casebook: Casebook, query: Str) -> List<Oddity> {
+  list(book, casebook).filter(oddity => has_every_word(oddity.searchable_text(), query))
 }

@@ -86,7 +86,7 @@ test "a search covers the heading, key, label and place, but not the route or th
     ("sales", 0),
   )
 
-  found = list(game.notebook, game.casebook).filter(oddity => oddity.matches(query))
+  found = search(game.notebook, game.casebook, query)
   expect found.map(oddity => oddity.move.to) == [Place.offer, :doreen].last_items(places)
 }
 

@@ -25,12 +25,9 @@ pub type Entry = page(Page) | loose_end(LooseEnd) | oddity(Oddity)
 pub fn Part.entries(self, game: Game, query: Str) -> List<Entry> {
   match self {
     :pages => game.notebook.search(query).map(page => Entry.page(page))
-    :loose_ends => loose_ends.list(game.notebook)
-      .filter(end => end.matches(query))
-      .map(end => Entry.loose_end(end))
-    :oddities => oddities.list(game.notebook, game.casebook)
-      .filter(oddity => oddity.matches(query))
-      .map(oddity => Entry.oddity(oddity))
+    :loose_ends => loose_ends.search(game.notebook, query).map(end => Entry.loose_end(end))
+    :oddities =>
+      oddities.search(game.notebook, game.casebook, query).map(oddity => Entry.oddity(oddity))
   }
 }
 
