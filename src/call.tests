@@ -1,6 +1,8 @@
+import ./spelling { buttons_of }
+
 fn call_after(dialled: Str) -> Call {
   var call = Call.new(:pen)
-  for button in keypad.parse(dialled) else panic("not buttons") { call.press(button) }
+  for button in buttons_of(dialled) { call.press(button) }
   call
 }
 

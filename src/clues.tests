@@ -6,6 +6,7 @@ import ./errands { Errand }
 import ./hints
 import ./keypad { Button }
 import ./places { Department, Place }
+import ./spelling { buttons_of }
 import ./switchboard
 import ./testing/tour
 
@@ -47,7 +48,7 @@ const rotary: List<Str> = ["everyday", "using a telephone", "rotary"]
 fn follow_the_directory(entry: Str) -> Call {
   expect speech(ring(old_computer + ["NOTICES"])).contains("INSTALLED FACING THE WALL")
   number = what_follows(speech(ring(old_computer + ["DIRECTORY"])), "{entry}: EXTENSION ")
-  digits = keypad.parse(number) else panic("{number} isn't an extension")
+  digits = buttons_of(number)
   dialling(ring(rotary + old_computer + ["EXTENSION"]), digits.reversed())
 }
 

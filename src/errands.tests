@@ -1,9 +1,10 @@
+import ./spelling { buttons_of }
 import ./switchboard { dial }
 import ./testing/tour { solution }
 
 test "each errand's solution reaches its clerk in par" {
   errand = each(Errand.all)
-  route = keypad.parse(solution(errand)) else panic("not buttons")
+  route = buttons_of(solution(errand))
   expect dial(route).place == errand.clerk and route.size == Pars.work_out().of_errand(errand)
 }
 

@@ -54,7 +54,7 @@ pub fn intercept(edit app: App) {
 
 // Esc and a quick digit or * count as two keys. Returns false for any other symbol.
 fn escape_and_dial(edit app: App, symbol: Char) -> Bool {
-  button = Button.all.first_where(each => each.symbol == symbol) else return false
+  button = Button.of_symbol(symbol) else return false
   app.escape()
   if app.screen is :call { app.game.press(button) }
   true

@@ -1,5 +1,6 @@
 import ./notebook { Page }
 import ./places { Place }
+import ./spelling { spell }
 import ./testing/eavesdropper { play_calls }
 
 fn game_after(calls: [Str]) -> Game { play_calls(calls).game }
@@ -17,7 +18,7 @@ test "the notebook keeps the menus of every call, by department and then as they
 test "a button that has led to two places shows both, each with its shortest known route" {
   game = game_after(["132", "132332", "21332", "21**132"])
   outcomes = game.notebook.search("wine bar")[0].outcomes
-  expect outcomes.map(outcome => (outcome.to, keypad.spell(outcome.route)))
+  expect outcomes.map(outcome => (outcome.to, spell(outcome.route)))
     == [(:offer, "132"), (:doreen, "21332")]
   expect game.notebook.destinations(:branch, :two) == [:offer, :doreen]
   expect game.notebook.destinations(:branch, :one) == []
@@ -52,7 +53,7 @@ test "a key that's taken back is no part of the score, and makes no new call" {
 
 test "the notebook keeps what a key led to after it's taken back, and later routes leave it out" {
   game = game_after(["2u13"])
-  expect game.notebook.pages().map(page => keypad.spell(page.route)) == ["", "1", "13", "2"]
+  expect game.notebook.pages().map(page => spell(page.route)) == ["", "1", "13", "2"]
   expect game.notebook.destinations(:main, :two) == [:sales]
 }
 

@@ -1,18 +1,21 @@
 // What the player does during a call, including the buttons that they then take back.
 import ./keypad { Button }
+import ./spelling { Spelled }
 
 pub type Keystroke = press(Button) | undo
 
-fn Keystroke.symbol(self) -> Char {
-  match self {
-    :press(button) => button.symbol
-    :undo => 'u'
+pub Keystroke is Spelled {
+  fn symbol(self) -> Char {
+    match self {
+      :press(button) => button.symbol
+      :undo => 'u'
+    }
   }
-}
 
-fn of_symbol(symbol: Char) -> Keystroke? {
-  if symbol == 'u' { return Keystroke.undo }
-  Keystroke.press(try Button.all.first_where(button => button.symbol == symbol))
+  fn of_symbol(symbol: Char) -> Keystroke? {
+    if symbol == 'u' { return Keystroke.undo }
+    Keystroke.press(try Button.of_symbol(symbol))
+  }
 }
 
 // The buttons that haven't been taken back.
@@ -44,39 +47,4 @@ pub proof fn passes_through(keystrokes: [Keystroke], route: [Button], count: Int
       count,
     )
   }
-}
-
-pub spec fn spells(text: Str, keystrokes: [Keystroke]) -> Bool {
-  text.size == keystrokes.size
-    and every at, keystroke in keystrokes { Int(text[at]) == Int(keystroke.symbol()) }
-}
-
-// Writes keystrokes as they'd be typed, such as "132u*".
-pub fn spell(keystrokes: [Keystroke]) -> Text {
-  claim spells(result, keystrokes)
-
-  var text = ""
-  for keystroke in keystrokes { text.push_char(keystroke.symbol()) }
-
-  text
-}
-
-// Reads what `spell` wrote. Returns none if the text has any other symbol.
-pub fn parse(text: Str) -> List<Keystroke>? {
-  claim if result is some(keystrokes) { spells(text, keystrokes) }
-  claim every keystrokes: [Keystroke] {
-    if spells(text, keystrokes) { result == keystrokes }
-  }
-
-  var keystrokes = List<Keystroke>()
-  for byte in text.bytes { keystrokes.push(try of_symbol(Char(byte))) }
-
-  keystrokes
-}
-
-expect spell([:press(:one), :undo, :press(:star)]) == "1u*"
-expect parse("1U") is none
-
-test "what's spelled reads back" (keystrokes: List<Keystroke>) {
-  expect parse(spell(keystrokes)) == keystrokes
 }

@@ -1,6 +1,7 @@
 import ./loose_ends
 import ./places { Place }
 import ./saving
+import ./spelling { spell }
 import ./testing/eavesdropper { Fork, Played, Walks, play, play_calls, play_everything }
 
 fn forks_in(played: Played) -> List<Fork> {
@@ -17,7 +18,7 @@ fn forks_in(played: Played) -> List<Fork> {
 fn summary(played: Played) -> List<Text> {
   forks_in(played).map(fork => {
     key = "{fork.symbol} at {fork.menu.title}"
-    "{key}, {fork.to.title}, {keypad.spell(fork.route)}: {fork.evidence.join("; ")}"
+    "{key}, {fork.to.title}, {spell(fork.route)}: {fork.evidence.join("; ")}"
   })
 }
 

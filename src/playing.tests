@@ -1,8 +1,8 @@
 // Plays generated games through the real keys, and compares the call screen and the scores with an
 // eavesdropper's transcript after each key.
 import ./errands { Errand }
-import ./keypad
 import ./places { Place }
+import ./spelling { spell }
 import ./switchboard { Prompt }
 import ./testing/console { down, escape, tidy, up }
 import ./testing/eavesdropper { Played, Walks, keys_of }
@@ -54,7 +54,7 @@ fn expected_call(played: Played, errand: Errand, number: Size) -> Text {
     parts.push("The line is dead. Press r to redial.")
   }
 
-  parts.push("╰╯ Dialled {keypad.spell(reply.dialled)}")
+  parts.push("╰╯ Dialled {spell(reply.dialled)}")
   parts.push("{keys} {if keys == 1 { "key" } else { "keys" }}, par {par(errand)}")
   tidy(parts.join(" "))
 }

@@ -1,7 +1,7 @@
 // Presses Enter in the notebook, through the real keys.
-import ./keypad
 import ./parts { Part }
 import ./saving
+import ./spelling { spell }
 import ./testing/console { down, escape, up }
 import ./testing/eavesdropper { Walks, play }
 import ./testing/player { Player }
@@ -36,7 +36,7 @@ test "ringing back is the same as redialling and pressing the keys" (
   // A whole turn of the parts selects the first page too.
   at = pick % entries.size
   choice = "\t".repeat(Part.all.size + Int(part)) + down.repeat(at)
-  check_same_as_by_hand(player, start, choice, keypad.spell(entries[at].route()))
+  check_same_as_by_hand(player, start, choice, spell(entries[at].route()))
 }
 
 test "ringing back is about the current errand, and not the one that found the page" {
@@ -60,7 +60,7 @@ test "ringing back hangs up first, so that the bank forgets" {
   rows = player.after("\r1r412nselected days\r")
   expect rows[..2] == ["Return a pen call 3", "╭ Customer Delight: Everyday banking ╮"]
   expect rows.has("Dialled 1 1 key, par 5")
-  expect player.app.game.calls.map(call => keypad.spell(call.buttons)) == ["1", "412", "1"]
+  expect player.app.game.calls.map(call => spell(call.buttons)) == ["1", "412", "1"]
 }
 
 test "a loose end stops at its menu, and is still one until its key is pressed" {

@@ -5,6 +5,7 @@ import ./call { is_playable }
 import ./errands { Errand }
 import ./game { Game }
 import ./keystrokes { Keystroke }
+import ./spelling { spell, spells }
 
 // Raise this when a released menu is rewired, or says something new. Old calls would otherwise be
 // replayed through the new menus, and would fill the notebook with things that the player has never
@@ -25,18 +26,14 @@ spec fn is_record_of(saved: SavedGame, game: Game) -> Bool {
   saved.edition == edition
     and saved.calls.size == game.calls.size
     and every at, call in game.calls {
-      saved.calls[at].errand == call.errand
-        and keystrokes.spells(saved.calls[at].dialled, call.keystrokes)
+      saved.calls[at].errand == call.errand and spells(saved.calls[at].dialled, call.keystrokes)
     }
 }
 
 fn record(game: Game) -> SavedGame {
   claim is_record_of(result, game)
 
-  calls = game.calls.map(call => SavedCall {
-    errand: call.errand,
-    dialled: keystrokes.spell(call.keystrokes),
-  })
+  calls = game.calls.map(call => SavedCall { errand: call.errand, dialled: spell(call.keystrokes) })
 
   SavedGame { edition, calls }
 }
@@ -76,7 +73,7 @@ fn replay(saved: SavedGame) -> Game {
       if is_record_of(saved, played) { game.calls == played.calls[..at] }
     }
 
-    typed = keystrokes.parse(call.dialled) else fail Unreadable.damaged
+    typed = spelling.parse<Keystroke>(call.dialled) else fail Unreadable.damaged
     replay_call(edit game, call.errand, typed)
   }
 

@@ -1,6 +1,6 @@
-import ./keypad
+import ./spelling { buttons_of }
 
-fn reached(dialled: Str) -> Place { dial(keypad.parse(dialled) else panic("not buttons")).place }
+fn reached(dialled: Str) -> Place { dial(buttons_of(dialled)).place }
 
 test "a call starts at the main menu" { expect reached("") == :main }
 
@@ -47,8 +47,7 @@ test "an extension needs a rotary telephone, and is dialled backwards" {
 }
 
 test "going back in Legacy Systems wipes every department's notes" {
-  expect dial(keypad.parse("143" + "21**" + "311**" + "412**" + "9*") else panic("not buttons"))
-    == Line.answered()
+  expect dial(buttons_of("143" + "21**" + "311**" + "412**" + "9*")) == Line.answered()
 }
 
 test "only a caller who has opted out can get as far as Retention" {

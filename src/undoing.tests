@@ -1,7 +1,7 @@
 // Takes keys back with `u`, through the real keys.
 import ./errands { Errand }
-import ./keypad
 import ./saving
+import ./spelling { spell }
 import ./testing/console { down, escape }
 import ./testing/eavesdropper { Walk, keys_of }
 import ./testing/player { Player }
@@ -118,7 +118,7 @@ test "a call with undos is where its remaining keys would have got it" (walk: Wa
   var player = ringing_about(walk.errand), careful = ringing_about(walk.errand)
   _ = player.after(keys_of(walk))
   call = player.app.latest_call()
-  _ = careful.after(keypad.spell(call.buttons))
+  _ = careful.after(spell(call.buttons))
   expect call.heard() == careful.app.latest_call().heard()
 
   for key in keys_of(walk).replace("u", "").chars {

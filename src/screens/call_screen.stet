@@ -6,6 +6,7 @@ import ../call { Call }
 import ../game { Game }
 import ../keypad { Button }
 import ../notebook { Notebook }
+import ../spelling { spell }
 import ../switchboard { Recording }
 import ./styles
 
@@ -88,7 +89,7 @@ fn display(call: Call, par: Size) {
   ui.row(gap: 1, () => {
     ui.label("Dialled", style: styles.faint)
     ui.with_size(height: :fixed(1), (columns, _) => {
-      ui.label(keypad.spell(call.buttons.last_items(columns)), style: styles.strong)
+      ui.label(spell(call.buttons.last_items(columns)), style: styles.strong)
     })
 
     ui.label("{call.buttons.size.with_noun("key", "keys")}, par {par}", style: styles.faint)

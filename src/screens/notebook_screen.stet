@@ -10,6 +10,7 @@ import ../notebook { Outcome, Page }
 import ../oddities { Oddity }
 import ../parts { Part }
 import ../places { Place }
+import ../spelling { spell }
 import ./styles
 
 const rows_per_scroll = 8
@@ -167,7 +168,7 @@ fn key_run(menu: Place, button: Button) -> Run {
 }
 
 fn route_line(route: [Button]) {
-  keys: Text = if route.is_empty() { "just ring" } else { keypad.spell(route) }
+  keys: Text = if route.is_empty() { "just ring" } else { spell(route) }
   ui.styled_text([Run { text: "Route: " }, Run { text: keys, style: styles.route }])
 }
 
@@ -222,7 +223,7 @@ fn button_notes(page: Page, button: Button, query: Str) {
 
 // Says what to dial, from the start of a call, to hear the same thing again.
 fn route_note(route: [Button]) -> Run {
-  text: Text = if route.is_empty() { "" } else { " [dial {keypad.spell(route)}]" }
+  text: Text = if route.is_empty() { "" } else { " [dial {spell(route)}]" }
   Run { text, style: styles.route }
 }
 

@@ -29,7 +29,7 @@ fn Player.panels_after(edit self, keys: Str) -> Panels {
 
 fn dial_note(replies: [Reply]) -> Text {
   route = replies.min_by(reply => reply.dialled.size)?.dialled else panic("it wasn't heard")
-  if route.is_empty() { "" } else { "[dial {keypad.spell(route)}]" }
+  if route.is_empty() { "" } else { "[dial {spell(route)}]" }
 }
 
 fn remark(reply: Reply) -> Text { reply.heard.step?.remark else "" }
@@ -125,7 +125,7 @@ fn searchable(played: Played) -> Map<Place, Text> {
     }
 
     for reply in played.presses_at(place) {
-      parts.extend([keypad.spell(reply.dialled.last_items(1)), remark(reply), reply.place().title])
+      parts.extend([spell(reply.dialled.last_items(1)), remark(reply), reply.place().title])
     }
 
     (place, parts.keys().join(" ").lower_ascii())
@@ -213,7 +213,7 @@ fn Player.read_entry(edit self, keys: Str) -> Text {
 }
 
 fn route_text(route: [Button]) -> Text {
-  "Route: {if route.is_empty() { "just ring" } else { keypad.spell(route) }}"
+  "Route: {if route.is_empty() { "just ring" } else { spell(route) }}"
 }
 
 fn check_loose_ends(played: Played) {
@@ -232,7 +232,7 @@ test "each loose end shows its menu, key, label and route" (walks: Walks) {
 
 test "the loose ends of every menu can be read in full at 80 by 24" {
   var routes = Map<Place, Text>()
-  for line, route in tour.every_line() { _ = routes.get_or_insert(line.place, keypad.spell(route)) }
+  for line, route in tour.every_line() { _ = routes.get_or_insert(line.place, spell(route)) }
 
   // An option that's used on the way to one menu is still a loose end on a call that stops short.
   for _, route in routes { check_loose_ends(play_calls([route])) }
