@@ -16,6 +16,25 @@ test "the first screen lists the errands with their pars" {
   expect row_with(screen_after(""), "Return a pen") == "Return a pen 0 5"
 }
 
+test "the first call in README.md goes as it's shown there" {
+  var player = Player.new()
+  call = player.after("\r1")
+  expect call == [
+    "Return a pen call 1",
+    "╭ Customer Delight: Everyday banking ╮",
+    "Everyday banking! Available on selected days.",
+    "1 for cards",
+    "2 for accounts",
+    "3 for your local branch",
+    "4 for help with using a telephone",
+    "* to go back",
+    "╰╯",
+    "Dialled 1 1 key, par 5",
+    "0 to 9 dial u undo r redial escape hang up n notebook h hint q quit",
+  ]
+  expect player.after("n")[1].starts_with("╭ 2 pages ╮") and player.after(escape) == call
+}
+
 test "a short screen has the errands in place of the banner" {
   screen = screen_after("", (60, 14))
   expect screen.contains("Correct your name") and not screen.contains("R E A C H")
